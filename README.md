@@ -1,0 +1,3 @@
+# F-stop enlarger timer
+
+An HTTP service that times darkroom exposures in stops. SPEC.md says what it's for.
