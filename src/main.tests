@@ -1,16 +1,55 @@
 // These tests run the real server on a simulated network, disk and clock.
-import server/scenarios { anonymous, kill, start, stored_rows }
+import json
+import tasks
+import server/scenarios { Reply, anonymous, kill, start }
 
 with scenarios
 
 fn with_server(scene: fn()) { scenarios.run(main, scene) }
 
-test "a print's plan survives a crash" {
+// Saves a plan, and returns its id.
+fn add_plan(path: Str, body: Str) -> Text {
+  reply = anonymous().post(path, body)
+  expect reply.status() == 201
+  reply.text_at("id")
+}
+
+fn add_offset(id: Str, region: Str, stops: Str) -> Reply {
+  body = json.object().put("region", region).put("stops", stops).finish()
+  anonymous().post("/plans/{id}/offsets", body)
+}
+
+test "a print is planned an offset at a time, and survives a crash" {
   with_server(() => {
-    expect anonymous().post("/prints", `{"base_ms":12000}`).status() == 201
-    expect anonymous().post("/prints", `{"base_ms":0}`).status() == 400
+    id = add_plan("/prints", `{"base_ms":10000,"offsets":[{"region":"sky","stops":"1/3"}]}`)
+    expect add_offset(id, "face", "-1/3").status() == 200
+    expect add_offset(id, "sky", "+1/6").status() == 200
     kill()
     start([])
-    expect stored_rows("plans").size == 1
+    shown = anonymous().get("/plans/{id}")
+    expect shown.int_at("offsets.size") == 3 and shown.int_at("steps.size") == 3
+    expect shown.json_at("steps.0") == `{"name":"base","stops":"0","ms":10000}`
+    expect shown.json_at("steps.1") == `{"name":"sky","stops":"1/2","ms":14142}`
+    expect shown.json_at("steps.2") == `{"name":"face","stops":"-1/3","ms":7937}`
+  })
+}
+
+test "a bad offset is refused, and changes nothing" {
+  with_server(() => {
+    expect anonymous().post("/prints", `{"base_ms":0}`).status() == 400
+    id = add_plan("/prints", `{"base_ms":10000}`)
+    expect add_offset(id, "sky", "1/5").status() == 400
+    expect add_offset(id, "base", "1").status() == 400
+    expect add_offset(id, "sky", "20").text_at("error") == "time_out_of_range"
+    expect add_offset("missing", "sky", "1").status() == 404
+    expect anonymous().get("/plans/{id}").int_at("steps.size") == 1
+  })
+}
+
+test "offsets that are added at the same time all count" {
+  with_server(() => {
+    id = add_plan("/prints", `{"base_ms":10000}`)
+    _ = simulate(only: [], () => tasks.map_index(3, _ => add_offset(id, "sky", "1/3")))
+    expect anonymous().get("/plans/{id}").int_at("steps.1.ms") == 20_000
   })
 }

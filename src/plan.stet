@@ -1,4 +1,71 @@
-// A plan is what a printer wants exposed on one sheet of paper.
-import ./timing { ExposureMs }
+// A plan is what a printer wants exposed on one sheet of paper, as steps in order.
+import json { Json }
+import ./stops { Stops }
+import ./timing { ExposureMs, Twelfths, is_step_time, step_time }
 
-pub data Plan { base_ms: ExposureMs }
+pub const max_offsets = 200
+
+const base_name = "base"
+
+pub type Region = Text
+  where 1 <= it.char_count() <= 100 and it != base_name,
+    "must have 1 to 100 characters, and can't be \"base\""
+
+// A burn if it's positive, and a dodge if it's negative. One region may have several.
+pub data Offset is Json { region: Region, stops: Stops }
+
+pub data Step { name: Text, stops: Stops, ms: ExposureMs }
+
+pub data Plan { base_ms: ExposureMs, offsets: List<Offset>, steps: List<Step> }
+
+pub type Refusal = time_out_of_range | too_many_offsets
+
+// All that was added to one region, in twelfths of a stop.
+spec fn added_to(offsets: [Offset], name: Str) -> Int {
+  offsets.filter(offset => offset.region == name).sum(offset => offset.stops.twelfths)
+}
+
+// Plans the base exposure, and then a step for each region, in the order they were first named.
+pub fn for_print(base_ms: ExposureMs, offsets: [Offset]) -> Plan {
+  claim if succeeds {
+    every step in result.steps {
+      step.stops.twelfths == added_to(offsets, step.name)
+        and is_step_time(base_ms, step.stops.twelfths, step.ms)
+    }
+  }
+
+  if offsets.size > max_offsets { fail Refusal.too_many_offsets }
+  steps = step_names(offsets).map(name => timed_step(name, base_ms, total_offset(offsets, name)))
+  Plan { base_ms, offsets, steps }
+}
+
+fn step_names(offsets: [Offset]) -> List<Text> {
+  var names: List<Text> = [base_name]
+  for offset in offsets { names.push_unique(offset.region) }
+  names
+}
+
+// Nothing is rounded until all of a region's offsets have been added up.
+fn total_offset(offsets: [Offset], name: Str) -> Int {
+  claim result == added_to(offsets, name)
+
+  offsets.sum(offset => if offset.region == name { offset.stops.twelfths } else { 0 })
+}
+
+fn timed_step(name: Str, base_ms: ExposureMs, total: Int) -> Step {
+  twelfths = Twelfths.of(total) else fail Refusal.time_out_of_range
+  ms = step_time(base_ms, twelfths) else fail Refusal.time_out_of_range
+  Step { name, stops: Stops { twelfths }, ms }
+}
+
+// However the same offsets are ordered, a region's step has the same time.
+pub proof fn order_is_ignored(base_ms: ExposureMs, a: [Offset], b: [Offset]) {
+  require is_permutation(a, b)
+  require for_print(base_ms, a) succeeds, for_print(base_ms, b) succeeds
+
+  claim every x in for_print(base_ms, a).steps {
+    every y in for_print(base_ms, b).steps {
+      if x.name == y.name { x.ms == y.ms }
+    }
+  }
+}
