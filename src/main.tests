@@ -53,3 +53,16 @@ test "offsets that are added at the same time all count" {
     expect anonymous().get("/plans/{id}").int_at("steps.1.ms") == 20_000
   })
 }
+
+test "a test strip is planned from its interval, and takes no offsets" {
+  with_server(() => {
+    id = add_plan("/strips", `{"base_ms":10000,"first":"-1/3","interval":"1/3","patches":3}`)
+    shown = anonymous().get("/plans/{id}")
+    expect shown.text_at("kind") == "strip" and shown.int_at("steps.size") == 3
+    expect shown.json_at("steps.2") == `{"name":"patch 3","stops":"1/3","ms":12599}`
+    expect add_offset(id, "sky", "1").text_at("error") == "not_a_print"
+
+    too_short = anonymous().post("/strips", `{"base_ms":1,"interval":"1/6","patches":3}`)
+    expect too_short.status() == 422 and too_short.text_at("error") == "not_increasing"
+  })
+}

@@ -16,9 +16,22 @@ pub data Offset is Json { region: Region, stops: Stops }
 
 pub data Step { name: Text, stops: Stops, ms: ExposureMs }
 
-pub data Plan { base_ms: ExposureMs, offsets: List<Offset>, steps: List<Step> }
+pub type PatchCount = Int where 1 <= it <= 100
 
-pub type Refusal = time_out_of_range | too_many_offsets
+// A test strip, whose first patch is `first` from the base. Each one after that adds `interval`.
+pub data Strip is Json {
+  base_ms: ExposureMs,
+  first: Stops = Stops { twelfths: 0 },
+  interval: Stops,
+  patches: PatchCount,
+}
+
+// A print keeps its offsets, so that its steps can be worked out afresh when one is added.
+pub type Kind = print(List<Offset>) | strip
+
+pub data Plan { base_ms: ExposureMs, kind: Kind, steps: List<Step> }
+
+pub type Refusal = time_out_of_range | too_many_offsets | not_increasing | not_a_print
 
 // All that was added to one region, in twelfths of a stop.
 spec fn added_to(offsets: [Offset], name: Str) -> Int {
@@ -36,7 +49,38 @@ pub fn for_print(base_ms: ExposureMs, offsets: [Offset]) -> Plan {
 
   if offsets.size > max_offsets { fail Refusal.too_many_offsets }
   steps = step_names(offsets).map(name => timed_step(name, base_ms, total_offset(offsets, name)))
-  Plan { base_ms, offsets, steps }
+  Plan { base_ms, kind: :print(offsets), steps }
+}
+
+pub fn Plan.with_offset(self, offset: Offset) -> Plan {
+  :print(offsets) = @kind else fail Refusal.not_a_print
+  for_print(@base_ms, offsets + [offset])
+}
+
+// Plans a step for each patch. Very short times can round to the same millisecond, and such a strip
+// is refused, since nudging a time would put it off its stop.
+pub fn for_strip(strip: Strip) -> Plan {
+  claim if succeeds { result.steps.size == strip.patches }
+  claim if succeeds {
+    every i, step in result.steps {
+      step.stops.twelfths == strip.first.twelfths + i * strip.interval.twelfths
+        and is_step_time(strip.base_ms, step.stops.twelfths, step.ms)
+    }
+  }
+
+  claim if succeeds {
+    every i in 1..result.steps.size { result.steps[i - 1].ms < result.steps[i].ms }
+  }
+
+  var steps = List<Step>()
+  for i in 0..strip.patches {
+    total = strip.first.twelfths + i * strip.interval.twelfths
+    step = timed_step("patch {i + 1}", strip.base_ms, total)
+    if steps.last() is some(previous) and step.ms <= previous.ms { fail Refusal.not_increasing }
+    steps.push(step)
+  }
+
+  Plan { base_ms: strip.base_ms, kind: :strip, steps }
 }
 
 fn step_names(offsets: [Offset]) -> List<Text> {

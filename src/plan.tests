@@ -1,4 +1,5 @@
 import random
+import ./timing { max_ms }
 
 fn offset(region: Region, twelfths: Twelfths) -> Offset {
   Offset { region, stops: Stops { twelfths } }
@@ -42,3 +43,30 @@ test "shuffling the offsets changes no time" (drawn: [(Bool, SmallOffset); 12], 
   rng.shuffle(edit offsets)
   expect times(for_print(9973, offsets)).sorted() == before.sorted()
 }
+
+fn strip(base_ms: ExposureMs, first: Twelfths, interval: Twelfths, patches: PatchCount) -> Plan {
+  for_strip(Strip {
+    base_ms,
+    first: Stops { twelfths: first },
+    interval: Stops { twelfths: interval },
+    patches,
+  })
+}
+
+test "a strip goes up in thirds or sixths" {
+  expect strip(10_000, -4, 4, 5).steps.map(step => Int(step.ms))
+    == [7937, 10_000, 12_599, 15_874, 20_000]
+  expect times(strip(10_000, 0, 2, 2)) == [("patch 1", 10_000), ("patch 2", 11_225)]
+}
+
+test "a strip whose times wouldn't increase is refused" {
+  expect strip(10_000, 0, each(0, -4), 2) fails :not_increasing
+  expect strip(5, 0, 2, 3) fails :not_increasing  // 5.61 ms and 6.30 ms both round to 6.
+}
+
+// From 9 ms up, a sixth of a stop is more than a millisecond.
+test "a strip in sixths is accepted from a base of 9 ms or more" {
+  for base_ms in 9..=300 { expect strip(base_ms, 0, 2, 13).steps[12].ms == 4 * base_ms }
+}
+
+test "a strip can't run past a day" { expect strip(max_ms / 2, 0, 12, 3) fails :time_out_of_range }

@@ -4,20 +4,31 @@ import json { Json }
 import server/http { Anyone, Created, NoLimit, Reply, Request, Response }
 import server/rules
 import server/verbs { Verbs }
-import ./plan { Offset, Plan, Refusal, Step }
+import ./plan { Offset, Plan, Refusal, Step, Strip }
 import ./state { database }
 import ./timing { ExposureMs }
 
 pub fn add_routes(edit router: http.Router<()>) {
+  router.write("POST /strips", add_strip)
   router.write("POST /prints", add_print)
   router.write("POST /plans/:id/offsets", add_offset)
   router.read("GET /plans/:id", show)
 }
 
-data PlanView is Json { id: Text, base_ms: Int, offsets: List<Offset>, steps: List<Step> }
+data PlanView is Json {
+  id: Text,
+  kind: Text,
+  base_ms: Int,
+  offsets: List<Offset>?,
+  steps: List<Step>,
+}
 
 fn view(id: Str, shown: Plan) -> PlanView {
-  PlanView { id, base_ms: shown.base_ms, offsets: shown.offsets, steps: shown.steps }
+  Plan { base_ms, kind, steps } = shown
+  match kind {
+    :print(offsets) => PlanView { id, kind: "print", base_ms, offsets, steps }
+    :strip => PlanView { id, kind: "strip", base_ms, offsets: none, steps }
+  }
 }
 
 fn refused(why: Refusal) -> error.Error {
@@ -25,13 +36,22 @@ fn refused(why: Refusal) -> error.Error {
     :time_out_of_range => error.new(422, "Each step has to last from 1 ms to a day.", code: "{why}")
     :too_many_offsets =>
       error.new(422, "A print can have {plan.max_offsets} offsets.", code: "{why}")
+    :not_increasing => error.new(422, "Each patch has to last longer than the last.", code: "{why}")
+    :not_a_print => error.conflict("Only a print has burns and dodges.", code: "{why}")
   }
+}
+
+fn add_strip(_: Anyone<NoLimit>, request: Request, strip: Strip) -> Response {
+  add(request, plan.for_strip(strip) catch why { fail refused(why) })
 }
 
 data NewPrint is Json { base_ms: ExposureMs, offsets: List<Offset> = [] }
 
 fn add_print(_: Anyone<NoLimit>, request: Request, new: NewPrint) -> Response {
-  planned = plan.for_print(new.base_ms, new.offsets) catch why { fail refused(why) }
+  add(request, plan.for_print(new.base_ms, new.offsets) catch why { fail refused(why) })
+}
+
+fn add(request: Request, planned: Plan) -> Response {
   database.write(request, rules.no_caller(), (state, tx) => {
     id = tx.new_id()
     state.plans.insert(id, planned)
@@ -42,7 +62,7 @@ fn add_print(_: Anyone<NoLimit>, request: Request, new: NewPrint) -> Response {
 fn add_offset(_: Anyone<NoLimit>, request: Request, id: Str, offset: Offset) -> Response {
   database.write(request, rules.no_caller(), (state, _) => {
     was = error.found(state.plans.get(id))
-    planned = plan.for_print(was.base_ms, was.offsets + [offset]) catch why { fail refused(why) }
+    planned = was.with_offset(offset) catch why { fail refused(why) }
     state.plans.put(id, planned)
     http.json_of(200, view(id, planned))
   })
