@@ -1,0 +1,36 @@
+// How much light the paper got. The service can't see the lamp, and only knows that the relay
+// switches at some time between a command and its answer.
+
+// The lamp burned for `burned_ms`, give or take `margin_ms`.
+pub data Measurement { burned_ms: Int, margin_ms: Int }
+
+// Without an answer from the relay, nothing says when the lamp went off.
+pub type Light = measured(Measurement) | at_least(ms: Int)
+
+// The time in which the relay switched.
+pub data Window { sent: MonotonicTime, answered: MonotonicTime } where sent <= answered
+
+// Measures from the middle of one window to the middle of the other, so that a steady delay on the
+// network cancels out.
+pub fn measure(on: Window, off: Window) -> Measurement {
+  require on.answered <= off.sent
+
+  // Whenever the relay really switched, the truth is within the margin.
+  claim every lit: MonotonicTime, dark: MonotonicTime {
+    if on.sent <= lit <= on.answered and off.sent <= dark <= off.answered {
+      ((dark - lit).micros() - 1000 * result.burned_ms).abs() <= 1000 * result.margin_ms
+    }
+  }
+
+  // The margin is only the average time that an answer took, and what rounding adds.
+  claim 2000 * result.margin_ms
+    <= (on.answered - on.sent).micros() + (off.answered - off.sent).micros() + 3000
+
+  claim result.burned_ms >= 0
+
+  shortest = (off.sent - on.answered).micros()
+  longest = (off.answered - on.sent).micros()
+  burned_ms = (shortest + longest + 1000) / 2000
+  error = max(longest - 1000 * burned_ms, 1000 * burned_ms - shortest)
+  Measurement { burned_ms, margin_ms: error.ceil_div(1000) }
+}
