@@ -1,23 +1,35 @@
 // An f-stop timer for a darkroom enlarger. Nobody signs in, so anyone who can reach it can use it.
 // NOTES.md has the rules that must always hold.
 
+import client
+import logging
 import settings
 import system
 import server/auth
 import server/http
 import server/saved_state
 import ./plan_routes
+import ./relay { Relay }
+import ./run_routes
 import ./state { database }
+import ./timer
 
-fn add_routes(edit router: http.Router<()>) {
+fn add_routes(edit router: http.Router<()>, enlarger: Relay) {
   plan_routes.add_routes(edit router)
+  run_routes.add_routes(edit router)
   router.health("/healthz", () => true)
+  router.background(() => timer.drive(enlarger))
 }
 
 fn main() {
+  with Log = logging.JsonLogger.new(), Http = client.new_pool() { serve() }
+}
+
+fn serve() {
   system.private_file_modes()  // so that this machine's other users can't read what it saves
   host = settings.host("HOST") else "127.0.0.1"
   port = settings.port("PORT") else 8080
+  enlarger = relay.from_settings()
   http_config = http.Config { max_body: 65_536 }
 
   // Check the settings first, since opening the data may upgrade it, and that can't be undone.
@@ -29,7 +41,7 @@ fn main() {
       http_config,
       auth.no_sign_in,
       http.coded_errors,
-      add_routes,
+      router => add_routes(edit router, enlarger),
       store: database.upkeep(),
     )
   }

@@ -1,18 +1,10 @@
-// These tests run the real server on a simulated network, disk and clock.
+// Scenes about plans. Those about the enlarger are in timer.tests.
 import json
 import tasks
 import server/scenarios { Reply, anonymous, kill, start }
+import ./darkroom { add_plan, with_server }
 
 with scenarios
-
-fn with_server(scene: fn()) { scenarios.run(main, scene) }
-
-// Saves a plan, and returns its id.
-fn add_plan(path: Str, body: Str) -> Text {
-  reply = anonymous().post(path, body)
-  expect reply.status() == 201
-  reply.text_at("id")
-}
 
 fn add_offset(id: Str, region: Str, stops: Str) -> Reply {
   body = json.object().put("region", region).put("stops", stops).finish()

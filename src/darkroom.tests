@@ -1,0 +1,47 @@
+// Helpers for the scenes, which run the real server on a simulated network, disk and clock.
+import fake_net { Network }
+import json
+import sim
+import server/scenarios { FakeResponse, PeerRequest, Peers, Reply, anonymous, peer_address }
+import ./main
+
+// A relay that keeps what really happened to the lamp.
+pub shared type FakeRelay { pub lit_at: Moment? = none, pub burns_ms: List<Int> = [] }
+
+pub FakeRelay is Peers {
+  fn respond(edit self, request: PeerRequest) -> FakeResponse {
+    expect request.route == ["PUT", "lamp"]
+    if json.parse(request.body).at("on").bool() catch _ { panic("it's on or off") } {
+      expect @lit_at is none  // Two exposures never overlap.
+      @lit_at = request.at
+    } else if @lit_at.take() is some(since) {
+      @burns_ms.push((request.at - since).ms())
+    }
+
+    FakeResponse { status: 204 }
+  }
+}
+
+pub fn with_server(scene: fn()) {
+  scenarios.run(main.main, settings: ["RELAY_URL={peer_address("relay")}"], scene)
+}
+
+// The same, without the milliseconds that the simulator otherwise adds to waits and to the network.
+pub fn with_exact_times(scene: fn()) {
+  with_server(() => {
+    sim.set_max_delay(0ms)
+    Network.set_faults(fake_net.no_faults)
+    scene()
+  })
+}
+
+// Saves a plan, and returns its id.
+pub fn add_plan(path: Str, body: Str) -> Text {
+  reply = anonymous().post(path, body)
+  expect reply.status() == 201
+  reply.text_at("id")
+}
+
+pub fn post_run(plan_id: Str) -> Reply {
+  anonymous().post("/runs", json.object().put("plan", plan_id).put("pause_ms", 1000).finish())
+}

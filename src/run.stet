@@ -1,0 +1,24 @@
+// The record of one sheet of paper being exposed.
+import ./lamp { Exposure }
+import ./plan { Step }
+
+pub type Status = running | completed | terminated | relay_failed
+
+// Time in the dark between two steps, for the printer to move the mask.
+pub type PauseMs = Int where 0 <= it <= 3_600_000
+
+pub data Run {
+  plan_id: Text,
+  started_at: Moment,
+  pause_ms: PauseMs,
+  steps: List<Step>,               // A copy, since the plan may gain offsets later.
+  exposures: List<Exposure> = [],  // One for each step that has ended, in order.
+  is_lit: Bool = false,            // Whether the lamp may be burning for the next step.
+  status: Status = :running,
+}
+
+// Whether this run could have come from `was`, without rewriting anything that had happened.
+pub fn Run.follows(self, was: Run) -> Bool {
+  if was.status is not :running { return self == was }
+  @steps == was.steps and @exposures.first_items(was.exposures.size) == was.exposures[..]
+}

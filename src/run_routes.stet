@@ -1,0 +1,73 @@
+// The routes that start runs and show their records. timer.stet carries them out.
+import error
+import json { Json }
+import server/http { Accepted, Anyone, NoLimit, Reply, Request, Response }
+import server/rules
+import server/verbs { Verbs }
+import ./run { PauseMs, Run, Status }
+import ./state { database }
+import ./stops { Stops }
+
+pub fn add_routes(edit router: http.Router<()>) {
+  router.write("POST /runs", start)
+  router.read("GET /runs/:id", show)
+}
+
+data RunView is Json {
+  id: Text,
+  plan: Text,
+  status: Status,
+  started_at: Moment,
+  pause_ms: Int,
+  steps: List<StepView>,
+}
+
+// A step that has ended has either `burned_ms` and `margin_ms`, or `at_least_ms`.
+data StepView is Json {
+  name: Text,
+  stops: Stops,
+  ms: Int,
+  status: Text,
+  burned_ms: Int? = none,
+  margin_ms: Int? = none,
+  at_least_ms: Int? = none,
+}
+
+fn view(id: Str, shown: Run) -> RunView {
+  Run { plan_id, status, started_at, pause_ms, .. } = shown
+  steps = List.filled_by(shown.steps.size, index => step_view(shown, index))
+  RunView { id, plan: plan_id, status, started_at, pause_ms, steps }
+}
+
+fn step_view(shown: Run, index: Int) -> StepView {
+  step = shown.steps[index]
+  planned = StepView { name: step.name, stops: step.stops, ms: step.ms, status: "not_started" }
+  if index == shown.exposures.size and shown.is_lit { return StepView { ..planned, status: "lit" } }
+
+  exposure = shown.exposures.get(index) else return planned
+  ended = StepView { ..planned, status: exposure.ending.name }
+  match exposure.light {
+    :measured(found) => StepView { ..ended, burned_ms: found.burned_ms, margin_ms: found.margin_ms }
+    :at_least(ms) => StepView { ..ended, at_least_ms: ms }
+  }
+}
+
+data NewRun is Json { plan: Text, pause_ms: PauseMs = 5000 }
+
+fn start(_: Anyone<NoLimit>, request: Request, new: NewRun) -> Response {
+  database.write(request, rules.no_caller(), (state, tx) => {
+    steps = error.found(state.plans.get(new.plan)).steps
+    if state.current_run() is not none {
+      fail error.conflict("Another run is under way.", code: "busy")
+    }
+
+    id = tx.new_id()
+    started = Run { plan_id: new.plan, started_at: tx.now, pause_ms: new.pause_ms, steps }
+    state.runs.insert(id, started)
+    Accepted(view(id, started)).respond()
+  })
+}
+
+fn show(_: Anyone, request: Request, id: Str) -> RunView {
+  database.read(request, state => view(id, error.found(state.runs.get(id))))
+}

@@ -1,0 +1,81 @@
+import server/scenarios { Peers, Reply, anonymous, checkpoint, set_peer, wait }
+import ./darkroom { FakeRelay, add_plan, post_run, with_exact_times, with_server }
+
+with scenarios, Peers = FakeRelay {}
+
+// Plans steps of 2000, 2520 and 1000 ms. With their pauses, they start at 0, 3 s and 6.52 s.
+fn add_print() -> Text {
+  add_plan(
+    "/prints",
+    `{"base_ms":2000,"offsets":[{"region":"sky","stops":"1/3"},{"region":"face","stops":"-1"}]}`,
+  )
+}
+
+fn start_print() -> Text {
+  reply = post_run(add_print())
+  expect reply.status() == 202
+  reply.text_at("id")
+}
+
+fn record_of(id: Str) -> Reply { anonymous().get("/runs/{id}") }
+
+// Returns the run's status, and then each step's.
+fn statuses(id: Str) -> List<Text> {
+  shown = record_of(id)
+  [shown.text_at("status")] + [0, 1, 2].map(i => shown.text_at("steps.{i}.status"))
+}
+
+test "a run exposes each step in order, and records and logs it" {
+  with_exact_times(() => {
+    since = checkpoint()
+    id = start_print()
+    wait(4s)
+    expect statuses(id) == ["running", "completed", "lit", "not_started"]
+    wait(4s)
+    expect statuses(id) == ["completed", "completed", "completed", "completed"]
+    expect Peers.burns_ms == [2000, 2520, 1000] and Peers.lit_at is none
+    expect [0, 1, 2].map(i => record_of(id).int_at("steps.{i}.burned_ms")) == Peers.burns_ms
+    expect since.was_logged(
+      `"name":"sky","status":"completed","step":2,"planned_ms":2520,"burned_ms":2520,`
+    )
+  })
+}
+
+test "a relay's steady delay doesn't change an exposure" {
+  with_exact_times(() => {
+    set_peer("relay", :slow(150ms))
+    id = start_print()
+    wait(10s)
+    expect Peers.burns_ms == [2000, 2520, 1000]
+    expect record_of(id).int_at("steps.1.burned_ms") == 2520
+    expect record_of(id).int_at("steps.1.margin_ms") == 150
+  })
+}
+
+test "a run keeps the steps that it started with" {
+  with_exact_times(() => {
+    plan_id = add_print()
+    expect post_run(plan_id).status() == 202
+    expect anonymous().post("/plans/{plan_id}/offsets", `{"region":"sky","stops":"1"}`).status()
+      == 200
+    wait(10s)
+    expect Peers.burns_ms == [2000, 2520, 1000]
+  })
+}
+
+test "of several runs that are started at once, only one gets the enlarger" {
+  with_server(() => {
+    plan_id = add_print()
+    replies = simulate(only: [], () => tasks.map_index(3, _ => post_run(plan_id).status()))
+    expect replies.sorted() == [202, 409, 409]
+    wait(10s)
+    expect Peers.burns_ms.size == 3
+    expect post_run(plan_id).status() == 202
+  })
+}
+
+test "a run needs a plan" {
+  with_server(() => {
+    expect post_run("missing").status() == 404 and record_of("missing").status() == 404
+  })
+}
