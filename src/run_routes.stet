@@ -55,6 +55,7 @@ fn step_view(shown: Run, index: Int) -> StepView {
 data NewRun is Json { plan: Text, pause_ms: PauseMs = 5000 }
 
 fn start(_: Anyone<NoLimit>, request: Request, new: NewRun) -> Response {
+  if http.is_stopping() { fail error.new(503, code: "shutting_down") }
   database.write(request, rules.no_caller(), (state, tx) => {
     steps = error.found(state.plans.get(new.plan)).steps
     if state.current_run() is not none {

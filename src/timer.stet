@@ -1,6 +1,7 @@
 // The one task that drives the enlarger. It carries out each run that the routes have saved.
 import logging
 import tasks
+import server/http
 import server/rules
 import ./lamp { Exposure }
 import ./plan { Step }
@@ -8,7 +9,19 @@ import ./relay { Relay }
 import ./run { Run, Status }
 import ./state { State, database }
 
+// The server only cancels background work once its requests have drained, which can take seconds.
+// The lamp can't wait for that, so this listens for the signal itself.
 pub fn drive(enlarger: Relay) {
+  http.finish_before_shutdown(() => {
+    tasks.cancel_when(() => carry_out_runs(enlarger), () => { _ = Signal.wait_for_term() })
+    switch_off_for_exit(enlarger)
+  })
+}
+
+// This is sent even between runs, since someone may have lit the lamp by hand to focus.
+fn switch_off_for_exit(enlarger: Relay) { _ = enlarger.turn_off() }
+
+fn carry_out_runs(enlarger: Relay) {
   while wait_for(state => state.current_run() is not none) {
     (id, current) = database.state().current_run() else panic("only the timer ends a run")
     end_run(id, expose_steps(enlarger, id, current))
@@ -17,20 +30,21 @@ pub fn drive(enlarger: Relay) {
 
 // Returns true once the saved state passes the test, or false if this task is canceled first.
 fn wait_for(test: pure fn(State) -> Bool) -> Bool {
-  while not tasks.is_canceled() {
+  while not test(database.state()) {
+    if tasks.is_canceled() { return false }
     watch = database.watch(test)
-    if test(database.state()) { return true }
     _ = watch.key.wait_until(() => watch.is_due())
   }
 
-  false
+  true
 }
 
 fn expose_steps(enlarger: Relay, id: Str, current: Run) -> Status {
   for index, step in current.steps {
     if index > 0 { _ = tasks.sleep(Duration.from_ms(current.pause_ms)) }
-    save(id, row => { row.is_lit = true })
     if tasks.is_canceled() { return :terminated }
+    save(id, row => { row.is_lit = true })
+    if tasks.is_canceled() { return :terminated }  // The signal came during that save.
     exposure = lamp.expose(enlarger, Duration.from_ms(step.ms))
 
     // The log comes first, so that it has the exposure even if the disk fails.

@@ -1,4 +1,7 @@
-import server/scenarios { Peers, Reply, anonymous, checkpoint, set_peer, wait }
+import json
+import server/scenarios {
+  becomes_true, send_sigterm, start, write, Peers, Reply, anonymous, checkpoint, set_peer, wait,
+}
 import ./darkroom { FakeRelay, add_plan, post_run, with_exact_times, with_server }
 
 with scenarios, Peers = FakeRelay {}
@@ -77,5 +80,69 @@ test "of several runs that are started at once, only one gets the enlarger" {
 test "a run needs a plan" {
   with_server(() => {
     expect post_run("missing").status() == 404 and record_of("missing").status() == 404
+  })
+}
+
+// Waits until the lamp has been burning this long for a step, counting from 0.
+fn wait_into_step(index: Int, time: Duration) {
+  expect becomes_true(10s, () => Peers.burns_ms.size == index and Peers.lit_at is not none)
+  lit_at = Peers.lit_at else panic("it's lit")
+  wait(lit_at + time - Moment.from_ms(checkpoint().at))
+}
+
+test "SIGTERM puts the lamp out, and the log and the record say how long it burned" {
+  with_exact_times(() => {
+    since = checkpoint()
+    id = start_print()
+    wait_into_step(1, 1234ms)
+    send_sigterm()
+    expect Peers.lit_at is none and Peers.burns_ms == [2000, 1234]
+    expect since.was_logged(
+      `"name":"sky","status":"cut_short","step":2,"planned_ms":2520,"burned_ms":1234,"margin_ms":0}`
+    )
+
+    start([])
+    wait(10s)
+    expect statuses(id) == ["terminated", "completed", "cut_short", "not_started"]
+    expect record_of(id).int_at("steps.1.burned_ms") == 1234
+    expect Peers.burns_ms == [2000, 1234]
+    expect post_run(add_print()).status() == 202
+  })
+}
+
+test "a slow client doesn't keep the lamp on after SIGTERM, or start another run" {
+  with_exact_times(() => {
+    body = json.object().put("plan", add_print()).finish()
+    _ = start_print()
+    head = "POST /runs HTTP/1.1\r\nhost: localhost\r\ncontent-type: application/json\r\n"
+    _ = write("slow", "{head}content-length: {body.size}\r\n\r\n", 10ms)
+    wait_into_step(0, 500ms)
+    _ = tasks.all(
+      () => send_sigterm(),
+      () => {
+        wait(3s)
+        expect write("slow", body, 1s)[0].status() == 503
+      },
+    )
+
+    expect Peers.lit_at is none and Peers.burns_ms == [500]
+  })
+}
+
+test "SIGTERM between two steps starts no more" {
+  with_exact_times(() => {
+    id = start_print()
+    wait(2500ms)
+    start([])
+    expect statuses(id) == ["terminated", "completed", "not_started", "not_started"]
+    expect Peers.lit_at is none and Peers.burns_ms == [2000]
+  })
+}
+
+test "SIGTERM puts out a lamp that was lit by hand" {
+  with_server(() => {
+    Peers.lit_at = Moment.epoch()
+    send_sigterm()
+    expect Peers.lit_at is none
   })
 }
