@@ -45,3 +45,25 @@ pub fn add_plan(path: Str, body: Str) -> Text {
 pub fn post_run(plan_id: Str) -> Reply {
   anonymous().post("/runs", json.object().put("plan", plan_id).put("pause_ms", 1000).finish())
 }
+
+// Plans steps of 2000, 2520 and 1000 ms. With their pauses, they start at 0, 3 s and 6.52 s.
+pub fn add_print() -> Text {
+  add_plan(
+    "/prints",
+    `{"base_ms":2000,"offsets":[{"region":"sky","stops":"1/3"},{"region":"face","stops":"-1"}]}`,
+  )
+}
+
+pub fn start_print() -> Text {
+  reply = post_run(add_print())
+  expect reply.status() == 202
+  reply.text_at("id")
+}
+
+pub fn record_of(id: Str) -> Reply { anonymous().get("/runs/{id}") }
+
+// Returns the run's status, and then each step's.
+pub fn statuses(id: Str) -> List<Text> {
+  shown = record_of(id)
+  [shown.text_at("status")] + [0, 1, 2].map(i => shown.text_at("steps.{i}.status"))
+}

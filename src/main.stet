@@ -2,6 +2,7 @@
 // NOTES.md has the rules that must always hold.
 
 import client
+import error
 import logging
 import settings
 import system
@@ -9,10 +10,13 @@ import server/auth
 import server/http
 import server/saved_state
 import ./plan_routes
+import ./recovery
 import ./relay { Relay }
 import ./run_routes
 import ./state { database }
 import ./timer
+
+const data_in_use = 3  // The server library's exit code for that.
 
 fn add_routes(edit router: http.Router<()>, enlarger: Relay) {
   plan_routes.add_routes(edit router)
@@ -21,11 +25,12 @@ fn add_routes(edit router: http.Router<()>, enlarger: Relay) {
   router.background(() => timer.drive(enlarger))
 }
 
-fn main() {
+fn main() -> u8 {
   with Log = logging.JsonLogger.new(), Http = client.new_pool() { serve() }
 }
 
-fn serve() {
+// Serves until the termination signal, and returns the exit code.
+fn serve() -> u8 {
   system.private_file_modes()  // so that this machine's other users can't read what it saves
   host = settings.host("HOST") else "127.0.0.1"
   port = settings.port("PORT") else 8080
@@ -34,7 +39,14 @@ fn serve() {
 
   // Check the settings first, since opening the data may upgrade it, and that can't be undone.
   http_config.validate(host)
-  with saved_state.Store = database.open() {
+  opened = database.open() catch error.Error(e) {
+    // A crash may have left the lamp on, and only the data could say. But if another copy of the
+    // service has the data, the lamp is that copy's to switch.
+    if e.exit_code() != data_in_use { _ = enlarger.turn_off() }
+    fail e
+  }
+
+  with saved_state.Store = take opened {
     http.serve(
       host,
       port,
@@ -44,5 +56,9 @@ fn serve() {
       router => add_routes(edit router, enlarger),
       store: database.upkeep(),
     )
+
+    if not recovery.is_needed() { return 0 }
+    logging.error("the lamp isn't known to be off")
+    1
   }
 }

@@ -5,7 +5,10 @@ import settings
 import tasks
 import web
 
-pub const answer_timeout = 2s
+const answer_timeout = 2s
+
+// How long a command that was never confirmed is assumed to be able to reach the relay.
+pub const max_command_delay = 30s
 
 pub type Relay { api: web.Client }
 

@@ -2,7 +2,9 @@
 import ./lamp { Exposure }
 import ./plan { Step }
 
-pub type Status = running | completed | terminated | relay_failed
+// A run is `interrupted` if the service crashed during it, or couldn't save its progress. If it's
+// still `is_lit`, nobody knows how long that step burned.
+pub type Status = running | completed | terminated | relay_failed | interrupted
 
 // Time in the dark between two steps, for the printer to move the mask.
 pub type PauseMs = Int where 0 <= it <= 3_600_000

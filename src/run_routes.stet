@@ -42,7 +42,10 @@ fn view(id: Str, shown: Run) -> RunView {
 fn step_view(shown: Run, index: Int) -> StepView {
   step = shown.steps[index]
   planned = StepView { name: step.name, stops: step.stops, ms: step.ms, status: "not_started" }
-  if index == shown.exposures.size and shown.is_lit { return StepView { ..planned, status: "lit" } }
+  if index == shown.exposures.size and shown.is_lit {
+    if shown.status is :running { return StepView { ..planned, status: "lit" } }
+    return StepView { ..planned, status: "interrupted", at_least_ms: 0 }
+  }
 
   exposure = shown.exposures.get(index) else return planned
   ended = StepView { ..planned, status: exposure.ending.name }
@@ -60,6 +63,13 @@ fn start(_: Anyone<NoLimit>, request: Request, new: NewRun) -> Response {
     steps = error.found(state.plans.get(new.plan)).steps
     if state.current_run() is not none {
       fail error.conflict("Another run is under way.", code: "busy")
+    }
+
+    if state.is_lamp_in_doubt {
+      fail error.conflict(
+        "The relay has yet to confirm that the lamp is off.",
+        code: "lamp_in_doubt",
+      )
     }
 
     id = tx.new_id()

@@ -1,4 +1,6 @@
 // The stored data, and the rules that every change to it has to follow.
+import tasks
+import server/rules
 import server/saved_state { Tx }
 import server/store
 import ./plan { Plan }
@@ -7,6 +9,9 @@ import ./run { Run }
 pub type State {
   pub plans: store.Table<Text, Plan> = store.Table(),
   pub runs: store.Table<Text, Run, store.InMemory, RunIndexes> = store.Table(),
+
+  // Whether the lamp may be on, or a stray command may still switch it, outside any run.
+  pub is_lamp_in_doubt: Bool = false,
 }
 
 pub State is store.Tables
@@ -27,9 +32,25 @@ RunIndexes is store.Indexes<Text, Run> {
 // Returns the run that's under way, with its id.
 pub fn State.current_run(self) -> (Text, Run)? { @runs.find(it => it.on_enlarger, only_enlarger) }
 
+// Edits a run that's under way.
+pub inline fn State.edit_run(edit self, id: Str, change: fn(edit Run)) {
+  var row = @runs.get(id) else panic("a run is never removed")
+  if row.status is not :running { panic("only the timer ends a run") }
+  change(edit row)
+  @runs.put(id, row)
+}
+
+// Saves what has happened at the enlarger, even during a shutdown or on a nearly full disk.
+pub inline fn save_progress(change: pure fn(edit State)) {
+  tasks.uncanceled(5s, () => database.change(rules.no_caller(), (state, tx) => {
+    tx.allow_when_full()
+    change(edit state)
+  }))
+}
+
 pub State is saved_state.Stored {
   fn rules(before: State, after: State, edit tx: Tx) {
-    State { plans: _, runs } = after
+    State { plans: _, runs, is_lamp_in_doubt: _ } = after
 
     only_added_to = runs.all_changes(before.runs, (_, old_run, new_run) => {
       was = old_run else return true

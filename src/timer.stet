@@ -2,12 +2,12 @@
 import logging
 import tasks
 import server/http
-import server/rules
 import ./lamp { Exposure }
 import ./plan { Step }
+import ./recovery
 import ./relay { Relay }
 import ./run { Run, Status }
-import ./state { State, database }
+import ./state { State, database, save_progress }
 
 // The server only cancels background work once its requests have drained, which can take seconds.
 // The lamp can't wait for that, so this listens for the signal itself.
@@ -19,13 +19,31 @@ pub fn drive(enlarger: Relay) {
 }
 
 // This is sent even between runs, since someone may have lit the lamp by hand to focus.
-fn switch_off_for_exit(enlarger: Relay) { _ = enlarger.turn_off() }
+fn switch_off_for_exit(enlarger: Relay) {
+  if enlarger.turn_off() is :unconfirmed { _ = recovery.try_to_save_doubt(true) }
+}
 
 fn carry_out_runs(enlarger: Relay) {
-  while wait_for(state => state.current_run() is not none) {
-    (id, current) = database.state().current_run() else panic("only the timer ends a run")
-    end_run(id, expose_steps(enlarger, id, current))
+  // A run that's already here was left by a crash. Its paper may be gone, so it's never resumed.
+  if recovery.is_needed() and not recovery.make_lamp_safe(enlarger) { return }
+
+  loop {
+    goes_on = carry_out_next_run(enlarger) catch e {
+      logging.error("a run couldn't be saved", [("why", "{e}")])
+      recovery.make_lamp_safe(enlarger)
+    }
+
+    if not goes_on { return }
   }
+}
+
+// Returns false if this task was canceled, and has nothing left to do.
+fn carry_out_next_run(enlarger: Relay) -> Bool {
+  if not wait_for(state => state.current_run() is not none) { return false }
+  (id, current) = database.state().current_run() else panic("only the timer ends a run")
+  status = expose_steps(enlarger, id, current)
+  end_run(id, status)
+  status is not :relay_failed or recovery.make_lamp_safe(enlarger)
 }
 
 // Returns true once the saved state passes the test, or false if this task is canceled first.
@@ -43,16 +61,16 @@ fn expose_steps(enlarger: Relay, id: Str, current: Run) -> Status {
   for index, step in current.steps {
     if index > 0 { _ = tasks.sleep(Duration.from_ms(current.pause_ms)) }
     if tasks.is_canceled() { return :terminated }
-    save(id, row => { row.is_lit = true })
+    save_progress(state => state.edit_run(id, row => { row.is_lit = true }))
     if tasks.is_canceled() { return :terminated }  // The signal came during that save.
     exposure = lamp.expose(enlarger, Duration.from_ms(step.ms))
 
     // The log comes first, so that it has the exposure even if the disk fails.
     log_exposure(id, index, step, exposure)
-    save(id, row => {
+    save_progress(state => state.edit_run(id, row => {
       row.exposures.push(exposure)
       row.is_lit = false
-    })
+    }))
 
     match exposure.ending {
       :completed => {}
@@ -66,21 +84,14 @@ fn expose_steps(enlarger: Relay, id: Str, current: Run) -> Status {
 
 fn end_run(id: Str, status: Status) {
   logging.info("run ended", [("run", "{id}"), ("status", "{status}")])
-  save(id, row => {
-    row.status = status
-    row.is_lit = false
-  })
-}
+  save_progress(state => {
+    state.edit_run(id, row => {
+      row.status = status
+      row.is_lit = false
+    })
 
-// What has happened to the paper has to be saved even during a shutdown, or on a full disk.
-inline fn save(id: Str, change: pure fn(edit Run)) {
-  tasks.uncanceled(5s, () => database.change(rules.no_caller(), (state, tx) => {
-    tx.allow_when_full()
-    var row = state.runs.get(id) else panic("a run is never removed")
-    if row.status is not :running { panic("only the timer ends a run") }
-    change(edit row)
-    state.runs.put(id, row)
-  }))
+    if status is :relay_failed { state.is_lamp_in_doubt = true }
+  })
 }
 
 fn log_exposure(id: Str, index: Int, step: Step, exposure: Exposure) {

@@ -2,31 +2,11 @@ import json
 import server/scenarios {
   becomes_true, send_sigterm, start, write, Peers, Reply, anonymous, checkpoint, set_peer, wait,
 }
-import ./darkroom { FakeRelay, add_plan, post_run, with_exact_times, with_server }
+import ./darkroom {
+  FakeRelay, add_print, record_of, start_print, statuses, post_run, with_exact_times, with_server,
+}
 
 with scenarios, Peers = FakeRelay {}
-
-// Plans steps of 2000, 2520 and 1000 ms. With their pauses, they start at 0, 3 s and 6.52 s.
-fn add_print() -> Text {
-  add_plan(
-    "/prints",
-    `{"base_ms":2000,"offsets":[{"region":"sky","stops":"1/3"},{"region":"face","stops":"-1"}]}`,
-  )
-}
-
-fn start_print() -> Text {
-  reply = post_run(add_print())
-  expect reply.status() == 202
-  reply.text_at("id")
-}
-
-fn record_of(id: Str) -> Reply { anonymous().get("/runs/{id}") }
-
-// Returns the run's status, and then each step's.
-fn statuses(id: Str) -> List<Text> {
-  shown = record_of(id)
-  [shown.text_at("status")] + [0, 1, 2].map(i => shown.text_at("steps.{i}.status"))
-}
 
 test "a run exposes each step in order, and records and logs it" {
   with_exact_times(() => {

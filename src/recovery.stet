@@ -1,0 +1,56 @@
+// Getting back to a dark lamp after a crash, or after a command that the relay didn't confirm.
+import logging
+import tasks
+import ./relay { Relay, max_command_delay }
+import ./state { database, save_progress }
+
+pub fn is_needed() -> Bool {
+  saved = database.state()
+  saved.is_lamp_in_doubt or saved.current_run() is not none
+}
+
+// Sends "off" every second, until the relay has confirmed one that no stray command can follow. No
+// run can start meanwhile, since a late "on" would fog its paper and a late "off" would cut a step
+// short unnoticed. Returns false if this task is canceled first.
+pub fn make_lamp_safe(enlarger: Relay) -> Bool {
+  logging.warn("the lamp may be on, so it's being switched off")
+  var quiet_from = Clock.monotonic() + max_command_delay
+  while not tasks.is_canceled() {
+    is_quiet = Clock.monotonic() >= quiet_from
+    answer = enlarger.turn_off()
+    if answer is :unconfirmed { quiet_from = Clock.monotonic() + max_command_delay }
+
+    is_safe = is_quiet and answer is :confirmed
+    if try_to_save_doubt(not is_safe) and is_safe {
+      logging.info("the lamp is off, and runs can start again")
+      return true
+    }
+
+    _ = tasks.sleep(1s)
+  }
+
+  false
+}
+
+// Saves whether the lamp is in doubt, and ends any run that was left under way. Returns false if
+// that fails, since a bad disk mustn't stop the lamp from being switched off.
+pub fn try_to_save_doubt(is_in_doubt: Bool) -> Bool {
+  abandoned = database.state().current_run()
+  if abandoned is none and database.state().is_lamp_in_doubt == is_in_doubt { return true }
+
+  save_progress(state => {
+    state.is_lamp_in_doubt = is_in_doubt
+    if abandoned is some((id, _)) {
+      state.edit_run(id, row => { row.status = :interrupted })
+    }
+  }) catch e {
+    logging.error("the lamp's state couldn't be saved", [("why", "{e}")])
+    return false
+  }
+
+  if abandoned is some((id, _)) {
+    logging.warn("run ended", [("run", "{id}"), ("status", "interrupted")])
+  }
+
+  true
+}
