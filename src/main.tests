@@ -58,3 +58,14 @@ test "a test strip is planned from its interval, and takes no offsets" {
     expect too_short.status() == 422 and too_short.text_at("error") == "not_increasing"
   })
 }
+
+test "plans are listed newest first, a page at a time" {
+  with_server(() => {
+    ids = [1, 2, 3].map(_ => add_plan("/prints", `{"base_ms":1000}`))
+    first = anonymous().get("/plans?limit=2")
+    expect [first.text_at("items.0.id"), first.text_at("items.1.id")] == [ids[2], ids[1]]
+    rest = anonymous().get("/plans?limit=2&from={first.text_at("next")}")
+    expect rest.int_at("items.size") == 1 and rest.text_at("items.0.id") == ids[0]
+    expect not rest.contains("next")
+  })
+}

@@ -4,6 +4,7 @@ import json { Json }
 import server/http { Anyone, Created, NoLimit, Reply, Request, Response }
 import server/rules
 import server/verbs { Verbs }
+import ./paging { Page, Wanted }
 import ./plan { Offset, Plan, Refusal, Step, Strip }
 import ./state { database }
 import ./timing { ExposureMs }
@@ -12,6 +13,7 @@ pub fn add_routes(edit router: http.Router<()>) {
   router.write("POST /strips", add_strip)
   router.write("POST /prints", add_print)
   router.write("POST /plans/:id/offsets", add_offset)
+  router.read("GET /plans", list)
   router.read("GET /plans/:id", show)
 }
 
@@ -65,6 +67,13 @@ fn add_offset(_: Anyone<NoLimit>, request: Request, id: Str, offset: Offset) -> 
     planned = was.with_offset(offset) catch why { fail refused(why) }
     state.plans.put(id, planned)
     http.json_of(200, view(id, planned))
+  })
+}
+
+fn list(_: Anyone, request: Request, wanted: Wanted) -> Page<PlanView> {
+  database.read(request, state => {
+    page = state.plans.all().reversed().page(wanted.from, wanted.limit, (id, row) => view(id, row))
+    Page { items: page.items, next: page.next }
   })
 }
 

@@ -4,7 +4,7 @@ import ./plan { Step }
 
 // A run is `interrupted` if the service crashed during it, or couldn't save its progress. If it's
 // still `is_lit`, nobody knows how long that step burned.
-pub type Status = running | completed | terminated | relay_failed | interrupted
+pub type Status = running | completed | stopped | terminated | relay_failed | interrupted
 
 // Time in the dark between two steps, for the printer to move the mask.
 pub type PauseMs = Int where 0 <= it <= 3_600_000
@@ -16,6 +16,7 @@ pub data Run {
   steps: List<Step>,               // A copy, since the plan may gain offsets later.
   exposures: List<Exposure> = [],  // One for each step that has ended, in order.
   is_lit: Bool = false,            // Whether the lamp may be burning for the next step.
+  is_stop_wanted: Bool = false,
   status: Status = :running,
 }
 

@@ -4,12 +4,15 @@ import json { Json }
 import server/http { Accepted, Anyone, NoLimit, Reply, Request, Response }
 import server/rules
 import server/verbs { Verbs }
+import ./paging { Page, Wanted }
 import ./run { PauseMs, Run, Status }
 import ./state { database }
 import ./stops { Stops }
 
 pub fn add_routes(edit router: http.Router<()>) {
   router.write("POST /runs", start)
+  router.write("POST /runs/:id/stop", stop)
+  router.read("GET /runs", list)
   router.read("GET /runs/:id", show)
 }
 
@@ -76,6 +79,25 @@ fn start(_: Anyone<NoLimit>, request: Request, new: NewRun) -> Response {
     started = Run { plan_id: new.plan, started_at: tx.now, pause_ms: new.pause_ms, steps }
     state.runs.insert(id, started)
     Accepted(view(id, started)).respond()
+  })
+}
+
+// Asks the timer to stop. The run's record says so once the lamp is off.
+fn stop(_: Anyone<NoLimit>, request: Request, id: Str) -> Response {
+  database.write(request, rules.no_caller(), (state, tx) => {
+    found = error.found(state.runs.get(id))
+    if found.status is not :running { fail error.conflict("That run has ended.", code: "ended") }
+
+    tx.allow_when_full()
+    state.edit_run(id, row => { row.is_stop_wanted = true })
+    Accepted(view(id, found)).respond()
+  })
+}
+
+fn list(_: Anyone, request: Request, wanted: Wanted) -> Page<RunView> {
+  database.read(request, state => {
+    page = state.runs.all().reversed().page(wanted.from, wanted.limit, (id, row) => view(id, row))
+    Page { items: page.items, next: page.next }
   })
 }
 

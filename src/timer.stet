@@ -2,7 +2,7 @@
 import logging
 import tasks
 import server/http
-import ./lamp { Exposure }
+import ./lamp { Ending, Exposure }
 import ./plan { Step }
 import ./recovery
 import ./relay { Relay }
@@ -41,9 +41,23 @@ fn carry_out_runs(enlarger: Relay) {
 fn carry_out_next_run(enlarger: Relay) -> Bool {
   if not wait_for(state => state.current_run() is not none) { return false }
   (id, current) = database.state().current_run() else panic("only the timer ends a run")
-  status = expose_steps(enlarger, id, current)
+  ending = tasks.cancel_when(() => expose_steps(enlarger, id, current), wait_for_stop)
+  status: Status = match ending {
+    :completed => :completed
+    :cut_short => if is_stop_wanted(database.state()) { :stopped } else { :terminated }
+    :relay_failed => :relay_failed
+  }
+
   end_run(id, status)
   status is not :relay_failed or recovery.make_lamp_safe(enlarger)
+}
+
+fn is_stop_wanted(state: State) -> Bool {
+  state.current_run() is some((_, current)) and current.is_stop_wanted
+}
+
+fn wait_for_stop() {
+  _ = wait_for(is_stop_wanted) catch _ { panic("tables in memory can always be read") }
 }
 
 // Returns true once the saved state passes the test, or false if this task is canceled first.
@@ -57,12 +71,13 @@ fn wait_for(test: pure fn(State) -> Bool) -> Bool {
   true
 }
 
-fn expose_steps(enlarger: Relay, id: Str, current: Run) -> Status {
+// Exposes the steps in order, until one doesn't complete or this task is canceled.
+fn expose_steps(enlarger: Relay, id: Str, current: Run) -> Ending {
   for index, step in current.steps {
     if index > 0 { _ = tasks.sleep(Duration.from_ms(current.pause_ms)) }
-    if tasks.is_canceled() { return :terminated }
+    if tasks.is_canceled() { return :cut_short }
     save_progress(state => state.edit_run(id, row => { row.is_lit = true }))
-    if tasks.is_canceled() { return :terminated }  // The signal came during that save.
+    if tasks.is_canceled() { return :cut_short }  // The cancel came during that save.
     exposure = lamp.expose(enlarger, Duration.from_ms(step.ms))
 
     // The log comes first, so that it has the exposure even if the disk fails.
@@ -72,11 +87,7 @@ fn expose_steps(enlarger: Relay, id: Str, current: Run) -> Status {
       row.is_lit = false
     }))
 
-    match exposure.ending {
-      :completed => {}
-      :cut_short => return :terminated
-      :relay_failed => return :relay_failed
-    }
+    if exposure.ending is not :completed { return exposure.ending }
   }
 
   :completed

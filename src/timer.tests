@@ -126,3 +126,51 @@ test "SIGTERM puts out a lamp that was lit by hand" {
     expect Peers.lit_at is none
   })
 }
+
+test "a printer can stop a run, and then start another" {
+  with_exact_times(() => {
+    id = start_print()
+    wait_into_step(1, 700ms)
+    expect anonymous().post("/runs/{id}/stop", "").status() == 202
+    burned_ms = 702  // The stop is saved first, which takes the simulated disk 2 ms.
+    wait(10s)
+    expect statuses(id) == ["stopped", "completed", "cut_short", "not_started"]
+    expect Peers.lit_at is none and Peers.burns_ms == [2000, burned_ms]
+    expect record_of(id).int_at("steps.1.burned_ms") == burned_ms
+    expect anonymous().post("/runs/{id}/stop", "").text_at("error") == "ended"
+    expect anonymous().post("/runs/missing/stop", "").status() == 404
+
+    next = start_print()
+    wait(10s)
+    expect record_of(next).text_at("status") == "completed"
+  })
+}
+
+test "a stop that races with the start of a run leaves the lamp off" {
+  with_server(() => {
+    plan_id = add_print()
+    id = simulate(only: [], () => {
+      started = post_run(plan_id).text_at("id")
+      _ = tasks.map_index(2, _ => anonymous().post("/runs/{started}/stop", ""))
+      started
+    })
+
+    wait(1s)
+    expect record_of(id).text_at("status") == "stopped" and Peers.lit_at is none
+    expect statuses(id)[1] == if Peers.burns_ms.is_empty() { "not_started" } else { "cut_short" }
+  })
+}
+
+test "after a shutdown, the run that it cut short is first in the list" {
+  with_exact_times(() => {
+    earlier = start_print()
+    wait(10s)
+    _ = start_print()
+    wait_into_step(3, 321ms)
+    start([])
+    listed = anonymous().get("/runs")
+    expect listed.text_at("items.0.status") == "terminated"
+    expect listed.int_at("items.0.steps.0.burned_ms") == 321
+    expect listed.text_at("items.1.id") == earlier
+  })
+}
