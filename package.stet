@@ -7,3 +7,6 @@ limits src/main.stet
   // `including` lets an operator link a subfolder to another disk, which they name in MORE_DATA.
   may edit ($DATA or data) including $MORE_DATA
   may connect to $RELAY_URL
+  // The lamp is only ever lit for an exposure, and only the timer makes those.
+  only src/lamp may use src/relay.Relay.turn_on
+  only src/timer may use src/lamp.expose

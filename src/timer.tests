@@ -1,6 +1,7 @@
 import json
 import server/scenarios {
-  becomes_true, send_sigterm, start, write, Peers, Reply, anonymous, checkpoint, set_peer, wait,
+  becomes_true, send_sigterm, set_disk_fault, start, write, Peers, Reply, anonymous, checkpoint,
+  set_peer, wait,
 }
 import ./darkroom {
   FakeRelay, add_print, record_of, start_print, statuses, post_run, with_exact_times, with_server,
@@ -172,5 +173,15 @@ test "after a shutdown, the run that it cut short is first in the list" {
     expect listed.text_at("items.0.status") == "terminated"
     expect listed.int_at("items.0.steps.0.burned_ms") == 321
     expect listed.text_at("items.1.id") == earlier
+  })
+}
+
+test "a slow save of another plan doesn't lengthen an exposure" {
+  with_exact_times(() => {
+    _ = start_print()
+    wait_into_step(0, 1500ms)
+    set_disk_fault(:slow(2s))
+    _ = add_print()
+    expect Peers.burns_ms == [2000]
   })
 }

@@ -1,0 +1,129 @@
+#!/usr/bin/env python3
+"""Runs the built program against a relay on a real socket, with real time and a real SIGTERM."""
+import http.server
+import json
+import os
+import subprocess
+import threading
+import time
+import urllib.request
+
+switches = []  # (is_on, when the relay switched)
+
+
+class Relay(http.server.BaseHTTPRequestHandler):
+    def do_PUT(self):
+        is_on = json.loads(self.rfile.read(int(self.headers["content-length"])))["on"]
+        switches.append((is_on, time.monotonic()))
+        self.send_response(204)
+        self.end_headers()
+
+    def log_message(self, *_):
+        pass
+
+
+def call(path, body=None):
+    data = None if body is None else json.dumps(body).encode()
+    request = urllib.request.Request(os.environ["URL"] + path, data, {"content-type": "application/json"})
+    with urllib.request.urlopen(request, timeout=30) as reply:
+        return json.load(reply)
+
+
+def wait_until(test):
+    deadline = time.monotonic() + 60
+    while not test():
+        assert time.monotonic() < deadline, "gave up waiting"
+        time.sleep(0.02)
+
+
+def start_service():
+    with open("log", "a") as log:
+        started = subprocess.Popen(
+            [os.environ["PROGRAM"]],
+            env={**os.environ, "RELAY_URL": f"http://127.0.0.1:{relay.server_port}"},
+            stdout=subprocess.PIPE,
+            stderr=log,
+        )
+    assert started.stdout.readline().startswith(b"ready"), open("log").read()
+    return started
+
+
+def check_against_relay(step, index):
+    """The step's record has to agree with what the relay saw, however busy this machine is."""
+    (first, lit), (second, dark) = switches[2 * index : 2 * index + 2]
+    assert first and not second, switches
+    real_ms = (dark - lit) * 1000
+    assert abs(real_ms - step["burned_ms"]) <= step["margin_ms"] + 0.01, (real_ms, step)
+
+
+def run_to_the_end(plan, pause_ms):
+    switches.clear()
+    path = "/runs/" + call("/runs", {"plan": plan["id"], "pause_ms": pause_ms})["id"]
+    wait_until(lambda: call(path)["status"] != "running")
+    run = call(path)
+    assert run["status"] == "completed", run
+    for index, step in enumerate(run["steps"]):
+        check_against_relay(step, index)
+        assert step["burned_ms"] + step["margin_ms"] >= step["ms"], step
+
+
+def test_a_whole_strip():
+    plan = call("/strips", {"base_ms": 200, "interval": "1/3", "patches": 4})
+    assert [step["ms"] for step in plan["steps"]] == [200, 252, 317, 400], plan
+    run_to_the_end(plan, pause_ms=50)
+
+
+def test_the_largest_plans():
+    strip = call("/strips", {"base_ms": 86_400_000, "first": "-99/12", "interval": "1/12", "patches": 100})
+    assert strip["steps"][-1]["ms"] == 86_400_000, strip
+    offsets = [{"region": f"{i:x<100}", "stops": "-27"} for i in range(200)]
+    for _ in range(200):
+        plan = call("/prints", {"base_ms": 86_400_000, "offsets": offsets})
+    assert len(plan["steps"]) == 201
+
+    # A page of large plans ends before its limit, so this follows `next` to the end.
+    listed, cursor = 0, ""
+    while cursor is not None:
+        page = call("/plans?limit=200&from=" + cursor)
+        listed, cursor = listed + len(page["items"]), page.get("next")
+    assert listed == 202, listed
+
+
+def test_the_longest_run():
+    offsets = [{"region": f"{i:x<100}", "stops": "1"} for i in range(200)]
+    run_to_the_end(call("/prints", {"base_ms": 1, "offsets": offsets}), pause_ms=0)
+    assert len(switches) == 2 * 201
+
+
+def test_sigterm_during_an_exposure():
+    global service
+    switches.clear()
+    run = call("/runs", {"plan": call("/prints", {"base_ms": 600_000})["id"]})
+    wait_until(lambda: switches)
+    time.sleep(0.3)
+    service.terminate()
+    assert service.wait(20) == 0
+    assert not switches[-1][0], "the lamp was left on"
+
+    lines = [json.loads(line) for line in open("log")]
+    [logged] = [line for line in lines if line["msg"] == "exposure" and line["run"] == run["id"]]
+    assert logged["status"] == "cut_short" and logged["planned_ms"] == 600_000, logged
+    check_against_relay(logged, 0)
+
+    service = start_service()
+    saved = call("/runs/" + run["id"])
+    assert saved["status"] == "terminated", saved
+    assert saved["steps"][0]["burned_ms"] == logged["burned_ms"], saved
+
+
+relay = http.server.ThreadingHTTPServer(("127.0.0.1", 0), Relay)
+threading.Thread(target=relay.serve_forever, daemon=True).start()
+service = start_service()
+try:
+    test_a_whole_strip()
+    test_the_largest_plans()
+    test_the_longest_run()
+    test_sigterm_during_an_exposure()
+finally:
+    service.kill()
+    service.wait()
