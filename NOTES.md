@@ -22,3 +22,24 @@
 6. My paper gets no light that I didn't ask for: one run at a time, its steps in order, each at most
    once, and nothing starts again by itself after a restart.
 7. Once an exposure is recorded, it's never changed or lost.
+
+## Other rules that a user would notice
+- An offset is text, such as "1", "+1/3" or "-5/6". It has to be a whole number of twelfths of a
+  stop, from -30 to 30 stops.
+- Half a millisecond rounds up. A plan is refused if a step would round to 0 ms or last over a day.
+- A strip is refused if two patches would round to the same time, which takes a patch under 17 ms.
+- A strip has up to 100 patches, and a print up to 200 offsets. A pause lasts up to an hour.
+- A print's first step is named "base", so no region can be. Regions follow in the order they were
+  first named, and their names are compared exactly. One whose offsets add up to 0 keeps its step.
+- A run keeps the steps that it started with, even if its plan gains an offset. A plan can be run
+  any number of times. Plans and runs are never deleted.
+- A run is refused, and not queued, while another is under way or the service is shutting down.
+- The relay has 2 s to answer. Any command that it doesn't confirm ends the run.
+- After that, or after a crash during a run, "off" is sent every second and runs are refused with
+  `lamp_in_doubt`. That lasts until the relay confirms an "off" that's sent at least 30 s after any
+  command that could still be on its way. A restart begins the 30 s again.
+- At shutdown "off" is sent even between runs. If the relay doesn't answer, the service gives up on
+  it within 10 s. It exits with 1 if it leaves the lamp in doubt.
+- If the data can't be opened, "off" is sent once, unless another copy of the service has the data.
+- A step only starts once that's been saved, and so does a stop. So on a failed disk a stop is
+  refused, though the step still ends on time, or at SIGTERM, and is logged.
