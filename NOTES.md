@@ -27,7 +27,8 @@
 - An offset is text, such as "1", "+1/3" or "-5/6". It has to be a whole number of twelfths of a
   stop, from -30 to 30 stops.
 - Half a millisecond rounds up. A plan is refused if a step would round to 0 ms or last over a day.
-- A strip is refused if two patches would round to the same time, which takes a patch under 17 ms.
+- A strip is refused if its interval doesn't go up, or if two patches would round to the same time,
+  which only happens at 17 ms or less.
 - A strip has up to 100 patches, and a print up to 200 offsets. A pause lasts up to an hour.
 - A print's first step is named "base", so no region can be. Regions follow in the order they were
   first named, and their names are compared exactly. One whose offsets add up to 0 keeps its step.

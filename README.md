@@ -63,8 +63,9 @@ again, so run it under a supervisor that restarts it.
 
 ## What's only tested, or checked at run time
 - The store checks at every change that only one run is under way.
-- Tested: reading offsets, that good plans are accepted, and that the base and each region get a
-  step. Steps run in order and on time, SIGTERM and a stop put the lamp out, and the log and the
-  record match what the relay did. Most of that runs in a simulation, which adds crashes, power
-  cuts, disk faults and lost or late commands. test/darkroom.py runs the built program in real time.
+- It's only tested that offsets are read and saved correctly, that good plans are accepted, and that
+  the base and each region get a step.
+- It's only tested that steps run in order and on time, that SIGTERM and a stop put the lamp out,
+  and that the log and the record match what the relay did. A simulation adds crashes, power cuts,
+  disk faults and lost or late commands, and test/darkroom.py runs the built program in real time.
 - It has only met fake relays. A real lamp's warm-up and afterglow aren't counted.
