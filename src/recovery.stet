@@ -35,14 +35,18 @@ pub fn make_lamp_safe(enlarger: Relay) -> Bool {
 // Saves whether the lamp is in doubt, and ends any run that was left under way. Returns false if
 // that fails, since a bad disk mustn't stop the lamp from being switched off.
 pub fn try_to_save_doubt(is_in_doubt: Bool) -> Bool {
-  abandoned = database.state().current_run()
-  if abandoned is none and database.state().is_lamp_in_doubt == is_in_doubt { return true }
+  if is_saved(is_in_doubt) { return true }
 
-  save_progress(state => {
+  // The run is looked up inside the change, since an earlier save that failed may yet have ended
+  // it.
+  abandoned = save_progress(state => {
     state.is_lamp_in_doubt = is_in_doubt
-    if abandoned is some((id, _)) {
+    current = state.current_run()
+    if current is some((id, _)) {
       state.edit_run(id, row => { row.status = :interrupted })
     }
+
+    current
   }) catch e {
     logging.error("the lamp's state couldn't be saved", [("why", "{e}")])
     return false
@@ -53,4 +57,9 @@ pub fn try_to_save_doubt(is_in_doubt: Bool) -> Bool {
   }
 
   true
+}
+
+fn is_saved(is_in_doubt: Bool) -> Bool {
+  saved = database.state()
+  saved.current_run() is none and saved.is_lamp_in_doubt == is_in_doubt
 }

@@ -145,3 +145,16 @@ test "whatever fails, the lamp ends up off and the record is true" {
     expect post_run(add_print()).status() == 202
   })
 }
+
+test "a run stays completed if the timer is stopped while it saves that" {
+  with_server(() => {
+    id = start_print()
+    simulate(
+      replay: "task_panic(Disk.sync_yielding, 6), cancel(Disk.sync_yielding, 7)",
+      () => wait(8s),
+    )
+    wait(70s)
+    expect record_of(id).text_at("status") == "completed" and Peers.lit_at is none
+    expect post_run(add_print()).status() == 202
+  })
+}

@@ -41,7 +41,7 @@ pub inline fn State.edit_run(edit self, id: Str, change: fn(edit Run)) {
 }
 
 // Saves what has happened at the enlarger, even during a shutdown or on a nearly full disk.
-pub inline fn save_progress(change: pure fn(edit State)) {
+pub inline fn save_progress<R: Copy + Owned>(change: pure fn(edit State) -> R) -> R {
   tasks.uncanceled(5s, () => database.change(rules.no_caller(), (state, tx) => {
     tx.allow_when_full()
     change(edit state)
