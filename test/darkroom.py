@@ -1,9 +1,13 @@
 #!/usr/bin/env python3
-"""Runs the built program against a relay on a real socket, with real time and a real SIGTERM."""
+"""Runs the built program against a relay on a real socket, with real time, signals and terminals."""
+import fcntl
 import http.server
 import json
 import os
+import pty
+import signal
 import subprocess
+import termios
 import threading
 import time
 import urllib.request
@@ -36,16 +40,34 @@ def wait_until(test):
         time.sleep(0.02)
 
 
+def launch(stdout, stderr):
+    """Starts the service in a session of its own. If it prints to a terminal, that's the session's."""
+
+    def prepare():
+        signal.signal(signal.SIGHUP, signal.SIG_DFL)  # This script may have been started by nohup.
+        if os.isatty(1):
+            fcntl.ioctl(1, termios.TIOCSCTTY, 0)
+
+    return subprocess.Popen(
+        [os.environ["PROGRAM"]],
+        env={**os.environ, "RELAY_URL": f"http://127.0.0.1:{relay.server_port}"},
+        stdout=stdout,
+        stderr=stderr,
+        start_new_session=True,
+        preexec_fn=prepare,
+    )
+
+
 def start_service():
     with open("log", "a") as log:
-        started = subprocess.Popen(
-            [os.environ["PROGRAM"]],
-            env={**os.environ, "RELAY_URL": f"http://127.0.0.1:{relay.server_port}"},
-            stdout=subprocess.PIPE,
-            stderr=log,
-        )
+        started = launch(subprocess.PIPE, log)
     assert started.stdout.readline().startswith(b"ready"), open("log").read()
     return started
+
+
+def terminate_service():
+    service.terminate()
+    assert service.wait(20) == 0, service.returncode
 
 
 def check_against_relay(step, index):
@@ -56,9 +78,10 @@ def check_against_relay(step, index):
     assert abs(real_ms - step["burned_ms"]) <= step["margin_ms"] + 0.01, (real_ms, step)
 
 
-def run_to_the_end(plan, pause_ms):
+def run_to_the_end(plan, pause_ms, meanwhile=lambda: None):
     switches.clear()
     path = "/runs/" + call("/runs", {"plan": plan["id"], "pause_ms": pause_ms})["id"]
+    meanwhile()
     wait_until(lambda: call(path)["status"] != "running")
     run = call(path)
     assert run["status"] == "completed", run
@@ -95,14 +118,17 @@ def test_the_longest_run():
     assert len(switches) == 2 * 201
 
 
-def test_sigterm_during_an_exposure():
+def test_sigterm_during_an_exposure(hangs_up):
     global service
     switches.clear()
     run = call("/runs", {"plan": call("/prints", {"base_ms": 600_000})["id"]})
     wait_until(lambda: switches)
     time.sleep(0.3)
     service.terminate()
-    assert service.wait(20) == 0
+    deadline = time.monotonic() + 20
+    while hangs_up and service.poll() is None and time.monotonic() < deadline:
+        service.send_signal(signal.SIGHUP)  # These keep coming up to its last instant.
+    assert service.wait(20) == 0, service.returncode
     assert not switches[-1][0], "the lamp was left on"
 
     lines = [json.loads(line) for line in open("log")]
@@ -116,6 +142,34 @@ def test_sigterm_during_an_exposure():
     assert saved["steps"][0]["burned_ms"] == logged["burned_ms"], saved
 
 
+def test_losing_the_log(open_ends):
+    """The log goes to a terminal or a pipe, whose other end is closed during a step."""
+    global service
+    terminate_service()
+    reader, writer = open_ends()
+    service = launch(writer, writer)
+    os.close(writer)
+    with open(reader, "rb") as shown:
+        assert any(line.startswith(b"ready") for line in shown)
+
+        def close_during_the_base():
+            wait_until(lambda: switches)
+            time.sleep(0.5)
+            shown.close()
+
+        plan = call("/prints", {"base_ms": 1200, "offsets": [{"region": "sky", "stops": "+1"}]})
+        run_to_the_end(plan, pause_ms=300, meanwhile=close_during_the_base)
+
+    assert [is_on for is_on, _ in switches] == [True, False, True, False], switches
+    [run] = call("/runs?limit=1")["items"]
+    for step in run["steps"]:  # This allows for a busy machine. The scenes test the exact times.
+        assert step["burned_ms"] - step["margin_ms"] <= step["ms"] + 500, step
+    terminate_service()
+
+    service = start_service()
+    assert call("/runs/" + run["id"]) == run
+
+
 relay = http.server.ThreadingHTTPServer(("127.0.0.1", 0), Relay)
 threading.Thread(target=relay.serve_forever, daemon=True).start()
 service = start_service()
@@ -123,7 +177,10 @@ try:
     test_a_whole_strip()
     test_the_largest_plans()
     test_the_longest_run()
-    test_sigterm_during_an_exposure()
+    test_sigterm_during_an_exposure(hangs_up=False)
+    test_losing_the_log(os.pipe)
+    test_losing_the_log(pty.openpty)
+    test_sigterm_during_an_exposure(hangs_up=True)
 finally:
     service.kill()
     service.wait()

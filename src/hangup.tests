@@ -1,0 +1,90 @@
+// Scenes in which the service gets SIGHUP. test/darkroom.py closes a real terminal.
+import fake_net { Network }
+import json
+import sim
+import server/scenarios {
+  HostProcess, Peers, anonymous, becomes_true, checkpoint, peer_address, start_command, wait,
+}
+import ./darkroom { FakeRelay, add_plan, add_print, post_run, record_of }
+import ./main
+
+with scenarios, Peers = FakeRelay {}
+
+// Starts the service as a command, so that a scene can send it any signal.
+fn start_service() -> HostProcess {
+  service = start_command("")
+  expect becomes_true(5s, () => service.stdout().starts_with("ready"))
+  service
+}
+
+fn with_service(scene: fn(HostProcess)) {
+  settings = ["RELAY_URL={peer_address("relay")}", "PORT={scenarios.port}"]
+  scenarios.run(main.main, autostart: false, settings: settings, () => {
+    sim.set_max_delay(0ms)
+    Network.set_faults(fake_net.no_faults)
+    scene(start_service())
+  })
+}
+
+// Its steps last 1200 and 2400 ms. With the pause, the second starts at 1500 ms.
+const sky_print = `{"base_ms":1200,"offsets":[{"region":"sky","stops":"+1"}]}`
+
+// Returns the run's id, and when it first lit the lamp.
+fn start_run(print: Str) -> (Text, Moment) {
+  body = json.object().put("plan", add_plan("/prints", print)).put("pause_ms", 300).finish()
+  id = anonymous().post("/runs", body).text_at("id")
+  wait(20ms)
+  (id, Peers.lit_at else panic("the first step has begun"))
+}
+
+fn wait_until(time: Moment) { wait(time - Moment.from_ms(checkpoint().at)) }
+
+// The record and the log both have to say just what the relay saw.
+fn expect_step(service: HostProcess, id: Str, index: Int, status: Str) {
+  burned_ms = Peers.burns_ms[index]
+  shown = record_of(id)
+  expect shown.text_at("steps.{index}.status") == status
+  expect shown.int_at("steps.{index}.burned_ms") == burned_ms
+  planned_ms = shown.int_at("steps.{index}.ms")
+  expect service.stderr().contains(
+    "\"{status}\",\"step\":{index + 1},\"planned_ms\":{planned_ms},\"burned_ms\":{burned_ms},"
+  )
+}
+
+test "hang-ups before a run, in its steps or in its pause don't disturb it" {
+  with_service(service => {
+    is_once = each(true, false)
+    if not is_once { service.signal(:hup) }
+    (id, began) = start_run(sky_print)
+    times: List<Duration> = if is_once { [500ms] } else { [1300ms, 1400ms, 2000ms] }
+    for time in times {
+      wait_until(began + time)
+      service.signal(:hup)
+    }
+
+    wait(5s)
+    expect Peers.lit_at is none and Peers.burns_ms == [1200, 2400]
+    expect record_of(id).text_at("status") == "completed"
+    for index in 0..2 { expect_step(service, id, index, "completed") }
+    expect anonymous().get("/healthz").status() == 200
+  })
+}
+
+test "SIGTERM cuts a step short as usual, with a hang-up before it or just after" {
+  with_service(service => {
+    (id, began) = start_run(`{"base_ms":12000}`)
+    is_hang_up_first = each(false, true)
+    wait_until(began + 1s)
+    if is_hang_up_first { service.signal(:hup) }
+    wait_until(began + 2s)
+    service.signal(:term)
+    if not is_hang_up_first { service.signal(:hup) }
+    expect service.wait_for_exit(10s) == 0
+    expect Peers.lit_at is none and Peers.burns_ms == [2000]
+
+    _ = start_service()
+    expect record_of(id).text_at("status") == "terminated"
+    expect_step(service, id, 0, "cut_short")
+    expect post_run(add_print()).status() == 202
+  })
+}
