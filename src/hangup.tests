@@ -39,9 +39,10 @@ fn start_run(print: Str) -> (Text, Moment) {
 
 fn wait_until(time: Moment) { wait(time - Moment.from_ms(checkpoint().at)) }
 
-// The record and the log both have to say just what the relay saw.
-fn expect_step(service: HostProcess, id: Str, index: Int, status: Str) {
-  burned_ms = Peers.burns_ms[index]
+// The relay, the record and the log all have to say that the step burned this long.
+fn expect_step(service: HostProcess, id: Str, index: Int, status: Str, burned_ms: Int) {
+  // The simulated date strays by microseconds, and the fake relay rounds down.
+  expect burned_ms - 1 <= Peers.burns_ms[index] <= burned_ms
   shown = record_of(id)
   expect shown.text_at("steps.{index}.status") == status
   expect shown.int_at("steps.{index}.burned_ms") == burned_ms
@@ -65,7 +66,7 @@ test "hang-ups before a run, in its steps or in its pause don't disturb it" {
     wait(5s)
     expect Peers.lit_at is none and Peers.burns_ms == [1200, 2400]
     expect record_of(id).text_at("status") == "completed"
-    for index in 0..2 { expect_step(service, id, index, "completed") }
+    for index, ms in Peers.burns_ms { expect_step(service, id, index, "completed", ms) }
     expect anonymous().get("/healthz").status() == 200
   })
 }
@@ -84,7 +85,54 @@ test "SIGTERM cuts a step short as usual, with a hang-up before it or just after
 
     _ = start_service()
     expect record_of(id).text_at("status") == "terminated"
-    expect_step(service, id, 0, "cut_short")
+    expect_step(service, id, 0, "cut_short", 2000)
+    expect post_run(add_print()).status() == 202
+  })
+}
+
+// A time since the lamp was first lit, from after `start_run` returns to after `sky_print` ends.
+type SignalMs = Int where 100 <= it <= 4200
+
+type Shutdown = sigterm | ctrl_c
+
+// When each step of `sky_print` starts and ends. Two saves make the pause 4 ms longer.
+const sky_steps: List<(Int, Int)> = [(0, 1200), (1504, 3904)]
+
+test "wherever hang-ups fall, only the plan and a shutdown decide the light" (
+  early_count: u8,
+  hang_ups: [SignalMs],
+  shutdown: Shutdown,
+  shutdown_ms: SignalMs,
+) {
+  with_service(service => {
+    for _ in 0..early_count { service.signal(:hup) }
+    (id, began) = start_run(sky_print)
+    for ms in hang_ups.filter(ms => ms <= shutdown_ms).sorted() {
+      wait_until(began + Duration.from_ms(ms))
+      service.signal(:hup)
+    }
+
+    wait_until(began + Duration.from_ms(shutdown_ms))
+    service.signal(if shutdown is :sigterm { :term } else { :int })
+
+    // A shutdown only takes a few milliseconds, so the later ones come one in each.
+    for _ in hang_ups.filter(ms => ms > shutdown_ms) {
+      service.signal(:hup)
+      wait(1ms)
+    }
+
+    expect service.wait_for_exit(10s) == 0
+    begun = sky_steps.filter(((from, _)) => from <= shutdown_ms)
+    expect Peers.lit_at is none and Peers.burns_ms.size == begun.size
+
+    _ = start_service()
+    is_whole = sky_steps.all(((_, to)) => to <= shutdown_ms)
+    expect record_of(id).text_at("status") == if is_whole { "completed" } else { "terminated" }
+    for index, (from, to) in begun {
+      status = if to <= shutdown_ms { "completed" } else { "cut_short" }
+      expect_step(service, id, index, status, min(to, shutdown_ms) - from)
+    }
+
     expect post_run(add_print()).status() == 202
   })
 }
