@@ -22,6 +22,9 @@
 6. My paper gets no light that I didn't ask for: one run at a time, its steps in order, each at most
    once, and nothing starts again by itself after a restart.
 7. Once an exposure is recorded, it's never changed or lost.
+8. Losing my terminal never leaves the lamp on, or changes the light that my paper gets. No hang-up
+   ends the service, disturbs a run, or changes what SIGTERM and Ctrl-C do. If the log can't be
+   written, the lamp is still switched on time and the run's record is still saved.
 
 ## Other rules that a user would notice
 - An offset is text, such as "1", "+1/3" or "-5/6". It has to be a whole number of twelfths of a

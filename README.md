@@ -45,6 +45,17 @@ The log has the same numbers:
 
     {"time":"…","level":"warn","msg":"exposure","run":"…","name":"sky","status":"cut_short","step":2,"planned_ms":20000,"burned_ms":4321,"margin_ms":2}
 
+## Ending it
+Press Ctrl-C, or send SIGTERM. **The service outlives its terminal,** so closing that doesn't end it
+or stop a run, and nor does SIGHUP. To end it then, find the process that has its port and send that
+SIGTERM:
+
+    kill $(lsof -t -i TCP:8080 -s TCP:LISTEN)
+
+A log that went to the terminal is lost from then on, but every exposure is still saved. To see how
+long a cut-short step burned, start the service again and read `GET /runs?limit=1`. To keep the log
+too, start it with `2>> timer.log`.
+
 If the service is killed outright or loses power, nothing switches the lamp off until it starts
 again, so run it under a supervisor that restarts it.
 
@@ -68,4 +79,6 @@ again, so run it under a supervisor that restarts it.
 - It's only tested that steps run in order and on time, that SIGTERM and a stop put the lamp out,
   and that the log and the record match what the relay did. A simulation adds crashes, power cuts,
   disk faults and lost or late commands, and test/darkroom.py runs the built program in real time.
+- It's only tested that hang-ups change nothing. Scenes send any number of them around a SIGTERM or
+  Ctrl-C at any point in a run, and test/darkroom.py closes a real terminal and a real pipe.
 - It has only met fake relays. A real lamp's warm-up and afterglow aren't counted.

@@ -26,6 +26,9 @@ fn add_routes(edit router: http.Router<()>, enlarger: Relay) {
 }
 
 fn main() -> u8 {
+  // Losing the terminal mustn't end the service. This returns at once, and from then on SIGHUP is
+  // only counted. Unlike `sockets.ignore_signals`, that lasts through the exit itself.
+  _ = Reload.wait(-1)
   with Log = logging.JsonLogger.new(), Http = client.new_pool() { serve() }
 }
 
