@@ -170,6 +170,27 @@ def test_losing_the_log(open_ends):
     assert call("/runs/" + run["id"]) == run
 
 
+def is_up():
+    try:
+        urllib.request.urlopen(os.environ["URL"] + "/healthz", timeout=30).close()
+    except OSError:
+        return False
+    return True
+
+
+def test_losing_the_log_before_it_listens(open_ends):
+    global service
+    terminate_service()
+    reader, writer = open_ends()
+    os.close(reader)
+    service = launch(writer, writer)
+    os.close(writer)
+    wait_until(is_up)
+    run_to_the_end(call("/prints", {"base_ms": 100}), pause_ms=0)
+    terminate_service()
+    service = start_service()
+
+
 relay = http.server.ThreadingHTTPServer(("127.0.0.1", 0), Relay)
 threading.Thread(target=relay.serve_forever, daemon=True).start()
 service = start_service()
@@ -181,6 +202,8 @@ try:
     test_losing_the_log(os.pipe)
     test_losing_the_log(pty.openpty)
     test_sigterm_during_an_exposure(hangs_up=True)
+    test_losing_the_log_before_it_listens(os.pipe)
+    test_losing_the_log_before_it_listens(pty.openpty)
 finally:
     service.kill()
     service.wait()
