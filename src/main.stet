@@ -3,9 +3,11 @@
 
 import client
 import error
+import io
 import logging
 import settings
 import system
+import tasks
 import server/auth
 import server/http
 import server/saved_state
@@ -22,7 +24,18 @@ fn add_routes(edit router: http.Router<()>, enlarger: Relay) {
   plan_routes.add_routes(edit router)
   run_routes.add_routes(edit router)
   router.health("/healthz", () => true)
+  router.on_ready(port => say_ready(port))
   router.background(() => timer.drive(enlarger))
+}
+
+// The server would print this line itself, but if the terminal had already gone, the lost output
+// would turn a clean exit into 101.
+fn say_ready(port: Int) {
+  line = "ready {port}"
+  tasks.uncanceled(10ms, () => io.write_stdout("{line}\n")) catch e {
+    // The timer doesn't start until this returns, so a reader that's only slow gets the line later.
+    if e.reason is :canceled { Console.print(line) }
+  }
 }
 
 fn main() -> u8 {

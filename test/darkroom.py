@@ -191,6 +191,23 @@ def test_losing_the_log_before_it_listens(open_ends):
     service = start_service()
 
 
+def test_a_stalled_reader_of_the_ready_line():
+    global service
+    terminate_service()
+    reader, writer = os.pipe()
+    os.write(writer, b"\n" * fcntl.fcntl(writer, fcntl.F_GETPIPE_SZ))
+    service = launch(writer, subprocess.DEVNULL)
+    os.close(writer)
+    wait_until(is_up)
+    began = time.monotonic()
+    run_to_the_end(call("/prints", {"base_ms": 100}), pause_ms=0)
+    assert switches[0][1] - began < 3, "the timer waited for the reader"
+    with open(reader, "rb") as shown:
+        assert any(line.startswith(b"ready") for line in shown)
+        terminate_service()
+    service = start_service()
+
+
 relay = http.server.ThreadingHTTPServer(("127.0.0.1", 0), Relay)
 threading.Thread(target=relay.serve_forever, daemon=True).start()
 service = start_service()
@@ -204,6 +221,7 @@ try:
     test_sigterm_during_an_exposure(hangs_up=True)
     test_losing_the_log_before_it_listens(os.pipe)
     test_losing_the_log_before_it_listens(pty.openpty)
+    test_a_stalled_reader_of_the_ready_line()
 finally:
     service.kill()
     service.wait()
