@@ -1,30 +1,27 @@
 # Notes
 
 ## Open questions about the spec
-- **Is a step's time how long the lamp burns?** SPEC.md gives one formula for a step's time, so the
-  lamp burns for all of it, and the printer masks everything but that step's region or patch. On a
-  12 s base, a burn of +1 is a 24 s step and a dodge of -1 is a 6 s step. Many printers instead add
-  a burn on top of the base (12 s more), hold a dodge back during it, and uncover a strip bit by
-  bit. Working that way with these times would overexpose the paper.
-- **What does the relay speak?** SPEC.md names no protocol. This service sends `PUT /lamp` with
-  `{"on":true}` or `{"on":false}`, and takes a 2xx to mean that the lamp has switched.
-- **How exact is "exactly"?** The service can't see the lamp. It only knows that the relay switched
-  between a command and its answer, so each exposure has a margin beside its milliseconds.
+- **Should Ctrl-Z be ignored too?** It suspends the service, and a lamp that's lit stays on until the
+  service is resumed. Rarer signals, such as SIGUSR1, end it as SIGKILL does. Only a hang-up was
+  asked for, so these are as they were.
 
 ## Rules that must always hold
 1. A step lasts my base time multiplied by two to the power of its offset, to the nearest
-   millisecond.
+   millisecond. That's the whole time that the lamp burns for it, with the rest of the sheet masked.
 2. The order in which I added offsets never changes a step's time.
 3. Each patch of my test strip gets more light than the one before.
 4. The lamp is never left on. When the service is terminated, the lamp is off before it exits.
 5. The log and the run's record tell me how much light the paper really got, even for a step that
-   was cut short. If the service can't know, it says so.
+   was cut short. "Exactly" means `burned_ms` with its `margin_ms`, or `at_least_ms` where the
+   service can't know.
 6. My paper gets no light that I didn't ask for: one run at a time, its steps in order, each at most
    once, and nothing starts again by itself after a restart.
 7. Once an exposure is recorded, it's never changed or lost.
 8. Losing my terminal never leaves the lamp on, or changes the light that my paper gets. No hang-up
    ends the service, disturbs a run, or changes what SIGTERM and Ctrl-C do. If the log can't be
    written, the lamp is still switched on time and the run's record is still saved.
+9. The relay takes `PUT /lamp` with `{"on":true}` or `{"on":false}`, and a 2xx means that the lamp
+   has switched.
 
 ## Other rules that a user would notice
 - An offset is text, such as "1", "+1/3" or "-5/6". It has to be a whole number of twelfths of a

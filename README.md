@@ -5,7 +5,7 @@ switches the enlarger's lamp through a networked relay, and records how much lig
 On SIGTERM or Ctrl-C it switches the lamp off, and logs how long the cut-short step burned.
 
 **The lamp burns for each step's whole time, base × 2^offset,** so mask everything but that step's
-region or patch. A burn isn't added on top of the base. See the first question in NOTES.md.
+region or patch. A burn isn't added on top of the base.
 
 ## Running it
 
@@ -57,7 +57,8 @@ long a cut-short step burned, start the service again and read `GET /runs?limit=
 too, start it with `2>> timer.log`.
 
 If the service is killed outright or loses power, nothing switches the lamp off until it starts
-again, so run it under a supervisor that restarts it.
+again, so run it under a supervisor that restarts it. Don't suspend it with Ctrl-Z during a run,
+since the lamp stays as it is until the service is resumed.
 
 ## What's proved
 - Each step's time in a plan is base × 2^offset, to the nearest millisecond. A region's offset is
