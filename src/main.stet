@@ -63,15 +63,17 @@ fn serve() -> u8 {
   }
 
   with saved_state.Store = take opened {
-    http.serve(
-      host,
-      port,
-      http_config,
-      auth.no_sign_in,
-      http.coded_errors,
-      router => add_routes(edit router, enlarger),
-      store: database.upkeep(),
-    )
+    with recovery.Startup = recovery.opening() {
+      http.serve(
+        host,
+        port,
+        http_config,
+        auth.no_sign_in,
+        http.coded_errors,
+        router => add_routes(edit router, enlarger),
+        store: database.upkeep(),
+      )
+    }
 
     if not recovery.is_needed() { return 0 }
     logging.error("the lamp isn't known to be off")

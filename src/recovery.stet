@@ -9,6 +9,20 @@ pub fn is_needed() -> Bool {
   saved.is_lamp_in_doubt or saved.current_run() is not none
 }
 
+// Whether the data needed no recovery before the service took its first request.
+pub type Opening { is_clean: Bool }
+
+pub shared port Startup = Opening { take_clean_start }
+
+pub fn opening() -> Opening { Opening { is_clean: not is_needed() } }
+
+// This is only true once, since the timer also starts again after a panic, perhaps in mid-run.
+fn Opening.take_clean_start(edit self) -> Bool { replace(edit @is_clean, false) }
+
+// Whether the timer, as it starts, has to recover first. Requests are served a little before that,
+// so after a clean start, a run that's already there is a new one.
+pub fn is_needed_at_start() -> Bool { not Startup.take_clean_start() and is_needed() }
+
 // Sends "off" every second, until the relay has confirmed one that no stray command can follow. No
 // run can start meanwhile, since a late "on" would fog its paper and a late "off" would cut a step
 // short unnoticed. Returns false if this task is canceled first.

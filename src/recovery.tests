@@ -30,6 +30,16 @@ test "after a crash, the lamp is put out and the run isn't resumed" {
   })
 }
 
+test "if the timer panics during a run, the lamp is put out and the run isn't resumed" {
+  with_server(() => {
+    id = start_print()
+    wait(1s)
+    simulate(replay: "task_panic(Net.connect, 1)", () => wait(5s))
+    expect Peers.lit_at is none and Peers.burns_ms.size == 1
+    expect statuses(id) == ["interrupted", "interrupted", "not_started", "not_started"]
+  })
+}
+
 test "\"off\" is sent until the relay is back, even across a restart" {
   with_exact_times(() => {
     since = checkpoint()

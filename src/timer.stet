@@ -24,8 +24,8 @@ fn switch_off_for_exit(enlarger: Relay) {
 }
 
 fn carry_out_runs(enlarger: Relay) {
-  // A run that's already here was left by a crash. Its paper may be gone, so it's never resumed.
-  if recovery.is_needed() and not recovery.make_lamp_safe(enlarger) { return }
+  // A run that a crash left is never resumed, since its paper may be gone.
+  if recovery.is_needed_at_start() and not recovery.make_lamp_safe(enlarger) { return }
 
   loop {
     goes_on = carry_out_next_run(enlarger) catch e {

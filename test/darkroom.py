@@ -33,11 +33,11 @@ def call(path, body=None):
         return json.load(reply)
 
 
-def wait_until(test):
+def wait_until(test, interval=0.02):
     deadline = time.monotonic() + 60
     while not test():
         assert time.monotonic() < deadline, "gave up waiting"
-        time.sleep(0.02)
+        time.sleep(interval)
 
 
 def launch(stdout, stderr):
@@ -192,15 +192,17 @@ def test_losing_the_log_before_it_listens(open_ends):
 
 
 def test_a_stalled_reader_of_the_ready_line():
+    """It holds the timer back for 10 ms, and a run that's asked for in that time has to work too."""
     global service
+    plan = call("/prints", {"base_ms": 100})
     terminate_service()
     reader, writer = os.pipe()
     os.write(writer, b"\n" * fcntl.fcntl(writer, fcntl.F_GETPIPE_SZ))
     service = launch(writer, subprocess.DEVNULL)
     os.close(writer)
-    wait_until(is_up)
+    wait_until(is_up, interval=0)
     began = time.monotonic()
-    run_to_the_end(call("/prints", {"base_ms": 100}), pause_ms=0)
+    run_to_the_end(plan, pause_ms=0)
     assert switches[0][1] - began < 3, "the timer waited for the reader"
     with open(reader, "rb") as shown:
         assert any(line.startswith(b"ready") for line in shown)
@@ -221,7 +223,8 @@ try:
     test_sigterm_during_an_exposure(hangs_up=True)
     test_losing_the_log_before_it_listens(os.pipe)
     test_losing_the_log_before_it_listens(pty.openpty)
-    test_a_stalled_reader_of_the_ready_line()
+    for _ in range(5):  # One try can miss those 10 ms.
+        test_a_stalled_reader_of_the_ready_line()
 finally:
     service.kill()
     service.wait()
