@@ -38,6 +38,19 @@ test "a bad offset is refused, and changes nothing" {
   })
 }
 
+test "a print that can't be planned is refused, and isn't saved" {
+  with_server(() => {
+    too_long = `{"base_ms":86400000,"offsets":[{"region":"sky","stops":"1/12"}]}`
+    expect anonymous().post("/prints", too_long).text_at("error") == "time_out_of_range"
+    expect anonymous().get("/plans").int_at("items.size") == 0
+
+    offsets = List.filled(200, `{"region":"sky","stops":"0"}`).join(",")
+    id = add_plan("/prints", "\{\"base_ms\":1000,\"offsets\":[{offsets}]}")
+    expect add_offset(id, "sky", "1").text_at("error") == "too_many_offsets"
+    expect anonymous().get("/plans/{id}").int_at("offsets.size") == 200
+  })
+}
+
 test "offsets that are added at the same time all count" {
   with_server(() => {
     id = add_plan("/prints", `{"base_ms":10000}`)

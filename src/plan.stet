@@ -1,7 +1,7 @@
 // A plan is what a printer wants exposed on one sheet of paper, as steps in order.
 import json { Json }
 import ./stops { Stops }
-import ./timing { ExposureMs, Twelfths, is_step_time, step_time }
+import ./timing { ExposureMs, Twelfths, is_in_range, is_step_time, step_time }
 
 pub const max_offsets = 200
 
@@ -38,8 +38,38 @@ spec fn added_to(offsets: [Offset], name: Str) -> Int {
   offsets.filter(offset => offset.region == name).sum(offset => offset.stops.twelfths)
 }
 
+// The index of a region's first offset, or -1 for a name that has none, such as the base's.
+spec fn first_named(offsets: [Offset], name: Str) -> Int {
+  offsets.find_where(offset => offset.region == name) else -1
+}
+
 // Plans the base exposure, and then a step for each region, in the order they were first named.
 pub fn for_print(base_ms: ExposureMs, offsets: [Offset]) -> Plan {
+  // It's accepted unless it has too many offsets, or a region's time is out of range.
+  claim succeeds
+    == (offsets.size <= 200
+      and every offset in offsets { is_in_range(base_ms, added_to(offsets, offset.region)) })
+
+  claim if succeeds {
+    result.base_ms == base_ms and result.kind is :print(kept) and kept[..] == offsets
+  }
+
+  // The base comes first, and every region has a step.
+  claim if succeeds {
+    result.steps.size >= 1 and result.steps[0].name == "base" and result.steps[0].ms == base_ms
+  }
+
+  claim if succeeds {
+    every offset in offsets { result.steps.map(step => step.name).has(offset.region) }
+  }
+
+  // They're in order, so no region has two steps, and there's none that wasn't asked for.
+  claim if succeeds {
+    every i in 1..result.steps.size {
+      first_named(offsets, result.steps[i - 1].name) < first_named(offsets, result.steps[i].name)
+    }
+  }
+
   claim if succeeds {
     every step in result.steps {
       step.stops.twelfths == added_to(offsets, step.name)
@@ -48,11 +78,21 @@ pub fn for_print(base_ms: ExposureMs, offsets: [Offset]) -> Plan {
   }
 
   if offsets.size > max_offsets { fail Refusal.too_many_offsets }
-  steps = step_names(offsets).map(name => timed_step(name, base_ms, total_offset(offsets, name)))
+  names = step_names(offsets)
+  prove added_to(offsets, "base") == 0
+  proof timing.no_offset_gives_the_base(base_ms)
+  steps = names.map(name => timed_step(name, base_ms, total_offset(offsets, name)))
+  prove every i in 0..names.size { steps[i].name == names[i] }
+  prove steps.map(step => step.name) == names
   Plan { base_ms, kind: :print(offsets), steps }
 }
 
 pub fn Plan.with_offset(self, offset: Offset) -> Plan {
+  claim succeeds == (@kind is :print(offsets) and for_print(@base_ms, offsets + [offset]) succeeds)
+  claim if succeeds {
+    @kind is :print(offsets) and result == for_print(@base_ms, offsets + [offset])
+  }
+
   :print(offsets) = @kind else fail Refusal.not_a_print
   for_print(@base_ms, offsets + [offset])
 }
@@ -84,8 +124,33 @@ pub fn for_strip(strip: Strip) -> Plan {
 }
 
 fn step_names(offsets: [Offset]) -> List<Text> {
+  claim result.size >= 1 and result[0] == "base"
+  claim every offset in offsets { result.has(offset.region) }
+  claim every i in 1..result.size {
+    first_named(offsets, result[i - 1]) < first_named(offsets, result[i])
+  }
+
+  claim every i in 1..result.size {
+    any offset in offsets { offset.region == result[i] }
+  }
+
   var names: List<Text> = [base_name]
-  for offset in offsets { names.push_unique(offset.region) }
+  for at, offset in offsets {
+    invariant names.size >= 1 and names[0] == "base"
+    invariant every i in 0..at { names.has(offsets[i].region) }
+    invariant every name in names { first_named(offsets, name) < at }
+    invariant every i in 1..names.size {
+      first_named(offsets, names[i - 1]) < first_named(offsets, names[i])
+    }
+
+    invariant every i in 1..names.size {
+      any j in 0..at { offsets[j].region == names[i] }
+    }
+
+    prove if not names.has(offset.region) { first_named(offsets, offset.region) == at }
+    names.push_unique(offset.region)
+  }
+
   names
 }
 
@@ -97,6 +162,14 @@ fn total_offset(offsets: [Offset], name: Str) -> Int {
 }
 
 fn timed_step(name: Str, base_ms: ExposureMs, total: Int) -> Step {
+  claim succeeds == is_in_range(base_ms, total)
+  claim if succeeds {
+    result.name == name
+      and result.stops.twelfths == total
+      and is_step_time(base_ms, total, result.ms)
+  }
+
+  proof timing.thirty_stops_is_enough(base_ms, total)
   twelfths = Twelfths.of(total) else fail Refusal.time_out_of_range
   ms = step_time(base_ms, twelfths) else fail Refusal.time_out_of_range
   Step { name, stops: Stops { twelfths }, ms }

@@ -1,4 +1,6 @@
 // How long a step lasts. The arithmetic is on whole numbers, so the rounding is exact.
+part proofs/timing
+
 import big
 
 pub const max_ms = 86_400_000  // A day is far longer than any exposure.
@@ -12,6 +14,8 @@ pub type Twelfths = Int where -360 <= it <= 360
 // Whether base × 2^(twelfths / 12) is at least `ms` - ½, and so rounds to `ms` or more. Both sides
 // are doubled and raised to the 12th power, which leaves only whole numbers.
 spec fn rounds_to_at_least(base: Int, twelfths: Int, ms: Int) -> Bool {
+  opaque
+
   if twelfths >= 0 {
     big.power(2 * base, 12) * big.power(2, twelfths) >= big.power(2 * ms - 1, 12)
   } else {
@@ -24,12 +28,16 @@ pub spec fn is_step_time(base: Int, twelfths: Int, ms: Int) -> Bool {
   rounds_to_at_least(base, twelfths, ms) and not rounds_to_at_least(base, twelfths, ms + 1)
 }
 
+// Whether base × 2^(twelfths / 12) rounds to a time from a millisecond to a day.
+pub spec fn is_in_range(base: Int, twelfths: Int) -> Bool {
+  rounds_to_at_least(base, twelfths, 1) and not rounds_to_at_least(base, twelfths, max_ms + 1)
+}
+
 // Returns the time of a step that's offset from the base by this many twelfths of a stop, or none
 // if that rounds to nothing or to more than `max_ms`.
 pub fn step_time(base: ExposureMs, twelfths: Twelfths) -> ExposureMs? {
   claim if result is some(ms) { is_step_time(base, twelfths, ms) }
-  claim (result is none)
-    == (not rounds_to_at_least(base, twelfths, 1) or rounds_to_at_least(base, twelfths, max_ms + 1))
+  claim (result is not none) == is_in_range(base, twelfths)
 
   exact = twelfth_power(2 * base).shl(max(twelfths, 0))
   halvings = max(-twelfths, 0)
