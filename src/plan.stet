@@ -1,7 +1,11 @@
 // A plan is what a printer wants exposed on one sheet of paper, as steps in order.
+part proofs/plan
+
 import json { Json }
 import ./stops { Stops }
-import ./timing { ExposureMs, Twelfths, is_in_range, is_step_time, step_time }
+import ./timing {
+  ExposureMs, Twelfths, is_in_range, is_step_time, max_ms, rounds_to_at_least, step_time,
+}
 
 pub const max_offsets = 200
 
@@ -97,9 +101,19 @@ pub fn Plan.with_offset(self, offset: Offset) -> Plan {
   for_print(@base_ms, offsets + [offset])
 }
 
+// Whether a strip goes up, from a first patch of 18 ms or more to a last one of a day or less.
+spec fn Strip.is_ordinary(self) -> Bool {
+  last = @first.twelfths + (@patches - 1) * @interval.twelfths
+  @interval.twelfths > 0
+    and rounds_to_at_least(@base_ms, @first.twelfths, 18)
+    and not rounds_to_at_least(@base_ms, last, max_ms + 1)
+}
+
 // Plans a step for each patch. Very short times can round to the same millisecond, and such a strip
 // is refused, since nudging a time would put it off its stop.
 pub fn for_strip(strip: Strip) -> Plan {
+  claim if strip.is_ordinary() { succeeds }
+  claim if succeeds { result.base_ms == strip.base_ms and result.kind is :strip }
   claim if succeeds { result.steps.size == strip.patches }
   claim if succeeds {
     every i, step in result.steps {
@@ -114,8 +128,21 @@ pub fn for_strip(strip: Strip) -> Plan {
 
   var steps = List<Step>()
   for i in 0..strip.patches {
+    invariant steps.size == i
+    invariant every j, done in steps {
+      done.stops.twelfths == strip.first.twelfths + j * strip.interval.twelfths
+        and is_step_time(strip.base_ms, done.stops.twelfths, done.ms)
+    }
+
+    invariant every j in 1..steps.size { steps[j - 1].ms < steps[j].ms }
+
     total = strip.first.twelfths + i * strip.interval.twelfths
+    proof ordinary_patch_is_in_range(strip, i)
     step = timed_step("patch {i + 1}", strip.base_ms, total)
+    prove if strip.is_ordinary() and i > 0 { steps[i - 1].ms < step.ms } by {
+      ordinary_patch_is_longer(strip, i, steps[i - 1].ms, step.ms)
+    }
+
     if steps.last() is some(previous) and step.ms <= previous.ms { fail Refusal.not_increasing }
     steps.push(step)
   }

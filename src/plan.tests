@@ -1,5 +1,4 @@
 import random
-import ./timing { max_ms }
 
 fn offset(region: Region, twelfths: Twelfths) -> Offset {
   Offset { region, stops: Stops { twelfths } }
@@ -62,6 +61,26 @@ test "a strip goes up in thirds or sixths" {
 test "a strip whose times wouldn't increase is refused" {
   expect strip(10_000, 0, each(0, -4), 2) fails :not_increasing
   expect strip(5, 0, 2, 3) fails :not_increasing  // 5.61 ms and 6.30 ms both round to 6.
+}
+
+test "17 ms is the longest time that two patches can share" {
+  expect strip(33, -12, 1, 2) fails :not_increasing                         // 16.5 ms and 17.48 ms
+  expect times(strip(35, -12, 1, 2)) == [("patch 1", 18), ("patch 2", 19)]  // 17.5 ms and 18.54 ms
+}
+
+// The proof that a strip is accepted starts at 18 ms, so this tries the short ones.
+test "a short strip is only refused if two of its times would be the same" {
+  for base_ms in 1..=18 {
+    for interval in 1..=12 {
+      exact = [0, 1, 2, 3].map(i => F64(base_ms) * F64(2).pow(F64(i * interval) / 12.0))
+      rounded = exact.map(ms => ms.round())
+      if [1, 2, 3].any(i => rounded[i - 1] == rounded[i]) {
+        expect strip(base_ms, 0, interval, 4) fails :not_increasing
+      } else {
+        expect strip(base_ms, 0, interval, 4).steps.map(step => F64(step.ms)) == rounded
+      }
+    }
+  }
 }
 
 // From 9 ms up, a sixth of a stop is more than a millisecond.

@@ -13,7 +13,7 @@ pub type Twelfths = Int where -360 <= it <= 360
 
 // Whether base × 2^(twelfths / 12) is at least `ms` - ½, and so rounds to `ms` or more. Both sides
 // are doubled and raised to the 12th power, which leaves only whole numbers.
-spec fn rounds_to_at_least(base: Int, twelfths: Int, ms: Int) -> Bool {
+pub spec fn rounds_to_at_least(base: Int, twelfths: Int, ms: Int) -> Bool {
   opaque
 
   if twelfths >= 0 {
