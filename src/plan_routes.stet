@@ -6,7 +6,7 @@ import server/rules
 import server/verbs { Verbs }
 import ./paging { Page, Wanted }
 import ./plan { Offset, Plan, Refusal, Step, Strip }
-import ./state { database }
+import ./state { State, database }
 import ./timing { ExposureMs }
 
 pub fn add_routes(edit router: http.Router<()>) {
@@ -44,21 +44,23 @@ fn refused(why: Refusal) -> error.Error {
 }
 
 fn add_strip(_: Anyone<NoLimit>, request: Request, strip: Strip) -> Response {
-  add(request, plan.for_strip(strip) catch why { fail refused(why) })
+  database.write(request, rules.no_caller(), (state, tx) => {
+    add(edit state, tx.new_id(), plan.for_strip(strip) catch why { fail refused(why) })
+  })
 }
 
 data NewPrint is Json { base_ms: ExposureMs, offsets: List<Offset> = [] }
 
 fn add_print(_: Anyone<NoLimit>, request: Request, new: NewPrint) -> Response {
-  add(request, plan.for_print(new.base_ms, new.offsets) catch why { fail refused(why) })
+  database.write(request, rules.no_caller(), (state, tx) => {
+    planned = plan.for_print(new.base_ms, new.offsets) catch why { fail refused(why) }
+    add(edit state, tx.new_id(), planned)
+  })
 }
 
-fn add(request: Request, planned: Plan) -> Response {
-  database.write(request, rules.no_caller(), (state, tx) => {
-    id = tx.new_id()
-    state.plans.insert(id, planned)
-    Created(view(id, planned)).respond()
-  })
+fn add(edit state: State, id: Str, planned: Plan) -> Response {
+  state.plans.insert(id, planned)
+  Created(view(id, planned)).respond()
 }
 
 fn add_offset(_: Anyone<NoLimit>, request: Request, id: Str, offset: Offset) -> Response {

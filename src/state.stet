@@ -4,6 +4,7 @@ import server/rules
 import server/saved_state { Tx }
 import server/store
 import ./plan { Plan }
+import ./plan_rules
 import ./run { Run }
 
 pub type State {
@@ -50,7 +51,22 @@ pub inline fn save_progress<R: Copy + Owned>(change: pure fn(edit State) -> R) -
 
 pub State is saved_state.Stored {
   fn rules(before: State, after: State, edit tx: Tx) {
-    State { plans: _, runs, is_lamp_in_doubt: _ } = after
+    State { plans, runs, is_lamp_in_doubt: _ } = after
+
+    steps_are_right = plans.all_changes(before.plans, (_, _, new_plan) => {
+      plan_rules.has_right_steps(new_plan else return true)
+    })
+
+    kept_steps = tx.keeps_rule("a plan's steps match its base and offsets", steps_are_right)
+    proved require kept_steps
+
+    only_gained = plans.all_changes(before.plans, (_, old_plan, new_plan) => {
+      was = old_plan else return true
+      new_plan is some(now) and plan_rules.only_gains_offsets(was, now)
+    })
+
+    kept_plans = tx.keeps_rule("a plan only ever gains offsets", only_gained)
+    proved require kept_plans
 
     only_added_to = runs.all_changes(before.runs, (_, old_run, new_run) => {
       was = old_run else return true

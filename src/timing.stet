@@ -56,6 +56,15 @@ pub fn step_time(base: ExposureMs, twelfths: Twelfths) -> ExposureMs? {
   low
 }
 
+// Tests a step's time, which is much quicker than working it out.
+pub fn has_time(base: ExposureMs, twelfths: Twelfths, ms: ExposureMs) -> Bool {
+  claim result == is_step_time(base, twelfths, ms)
+
+  exact = twelfth_power(2 * base).shl(max(twelfths, 0))
+  halvings = max(-twelfths, 0)
+  reaches(exact, halvings, ms) and not reaches(exact, halvings, ms + 1)
+}
+
 fn reaches(exact: big.Nat, halvings: Size, ms: Int) -> Bool {
   exact.compare(twelfth_power(2 * ms - 1).shl(halvings)) >= 0
 }

@@ -1,0 +1,82 @@
+// Each rule has to refuse a bad change to the stored plans, since one that allowed everything would
+// be proved too.
+import server/saved_state
+import ./plan { Strip }
+import ./state { State }
+import ./stops { Stops }
+import ./timing { ExposureMs, Twelfths }
+
+const wrong_steps = "a plan's steps match its base and offsets"
+const rewritten = "a plan only ever gains offsets"
+
+// Returns the rule that's broken if a plan is added, replaced or removed.
+fn broken_by(was: Plan?, now: Plan?) -> Text? {
+  var before = State {}
+  if was is some(row) { before.plans.insert("p", row) }
+  var after = copy before, tx = saved_state.fake_tx("", Moment.epoch())
+  if now is some(row) { after.plans.put("p", row) } else { after.plans.remove("p") }
+  saved_state.run_rules(before, after, edit tx)
+  broken = try tx.broken_rule
+  copy Str(broken.text())
+}
+
+fn step(name: Str, twelfths: Twelfths, ms: ExposureMs) -> Step {
+  Step { name, stops: Stops { twelfths }, ms }
+}
+
+const burn = Offset { region: "sky", stops: Stops { twelfths: 6 } }
+const dodge = Offset { region: "face", stops: Stops { twelfths: -12 } }
+
+fn print_with(steps: [Step]) -> Plan {
+  Plan { base_ms: 1000, kind: :print([burn, dodge, burn]), steps }
+}
+
+fn strip_with(steps: [Step]) -> Plan { Plan { base_ms: 1000, kind: :strip, steps } }
+
+test "a saved print has just the steps that its offsets call for" {
+  base = step("base", 0, 1000)
+  sky = step("sky", 12, 2000)
+  face = step("face", -12, 500)
+  expect broken_by(none, print_with([base, sky, face])) is none
+
+  bad: List<List<Step>> = [
+    [],
+    [sky, face],
+    [base, sky],
+    [base, face, sky],
+    [base, sky, sky, face],
+    [base, sky, face, step("sea", 0, 1000)],
+    [step("base", 12, 2000), sky, face],
+    [base, step("sky", 6, 1414), face],
+    [base, step("sky", 12, 1999), face],
+    [base, step("sky", 12, 2001), face],
+  ]
+
+  for steps in bad { expect broken_by(none, print_with(steps)) == wrong_steps }
+}
+
+test "a saved strip's times are right, and increase" {
+  first = step("patch 1", 0, 1000)
+  second = step("patch 2", 4, 1260)
+  expect broken_by(none, strip_with([first, second])) is none
+
+  bad: List<List<Step>> = [[], [second, first], [first, first], [first, step("patch 2", 4, 1259)]]
+  for steps in bad { expect broken_by(none, strip_with(steps)) == wrong_steps }
+}
+
+test "a print's steps have to follow a new offset" {
+  was = plan.for_print(1000, [burn])
+  expect broken_by(was, was.with_offset(each(burn, dodge))) is none
+  expect broken_by(was, Plan { ..was, kind: :print([burn, each(burn, dodge)]) }) == wrong_steps
+}
+
+test "a plan is never removed, and keeps its base and its offsets" {
+  print = plan.for_print(1000, [burn])
+  strip = strip_with([step("patch 1", 0, 1000)])
+  expect broken_by(each(print, strip), none) == rewritten
+  expect broken_by(print, plan.for_print(2000, [burn])) == rewritten
+  expect broken_by(print, plan.for_print(1000, [])) == rewritten
+  expect broken_by(print, plan.for_print(1000, [dodge, burn])) == rewritten
+  expect broken_by(print, strip) == rewritten and broken_by(strip, print) == rewritten
+  expect broken_by(strip, strip_with([step("patch 1", 12, 2000)])) == rewritten
+}
