@@ -20,8 +20,33 @@ pub data Run {
   status: Status = :running,
 }
 
+// Notes that the lamp is about to be lit for the step at `index`, which has to be the next one.
+pub fn Run.begin_step(edit self, index: Int) {
+  require not @is_lit, index == @exposures.size, index < @steps.size
+
+  @is_lit = true
+}
+
+// Records the exposure of the step that has begun.
+pub fn Run.record(edit self, exposure: Exposure) {
+  require @is_lit
+  claim @exposures == old @exposures + [exposure] and not @is_lit
+
+  @exposures.push(exposure)
+  @is_lit = false
+}
+
+// Whether there's a step for each exposure, including one that may be under way.
+pub fn Run.fits_its_steps(self) -> Bool {
+  @exposures.size + (if @is_lit { 1 } else { 0 }) <= @steps.size
+}
+
 // Whether this run could have come from `was`, without rewriting anything that had happened.
 pub fn Run.follows(self, was: Run) -> Bool {
   if was.status is not :running { return self == was }
-  @steps == was.steps and @exposures.first_items(was.exposures.size) == was.exposures[..]
+  @plan_id == was.plan_id
+    and @started_at == was.started_at
+    and @pause_ms == was.pause_ms
+    and @steps == was.steps
+    and @exposures.first_items(was.exposures.size) == was.exposures[..]
 }

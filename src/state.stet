@@ -51,7 +51,7 @@ pub inline fn save_progress<R: Copy + Owned>(change: pure fn(edit State) -> R) -
 
 pub State is saved_state.Stored {
   fn rules(before: State, after: State, edit tx: Tx) {
-    State { plans, runs, is_lamp_in_doubt: _ } = after
+    State { plans, runs, is_lamp_in_doubt } = after
 
     steps_are_right = plans.all_changes(before.plans, (_, _, new_plan) => {
       plan_rules.has_right_steps(new_plan else return true)
@@ -75,5 +75,39 @@ pub State is saved_state.Stored {
 
     kept_record = tx.keeps_rule("a recorded exposure is never changed or lost", only_added_to)
     proved require kept_record
+
+    starts_from_plan = runs.all_changes(before.runs, (_, old_run, new_run) => {
+      if old_run is not none { return true }
+      started = new_run else return true
+      plans.get(started.plan_id) is some(source)
+        and started.steps == source.steps
+        and started.exposures.is_empty()
+    })
+
+    kept_start = tx.keeps_rule("a run starts with its plan's steps, none exposed", starts_from_plan)
+    proved require kept_start
+
+    // A proof starts from any rows at all, so this lets off one that already had too many.
+    steps_suffice = runs.all_changes(before.runs, (_, old_run, new_run) => {
+      now = new_run else return true
+      now.fits_its_steps() or (old_run is some(was) and not was.fits_its_steps())
+    })
+
+    kept_count = tx.keeps_rule("a run has no more exposures than steps", steps_suffice)
+    proved require kept_count
+
+    starts_when_free = runs.all_changes(before.runs, (_, old_run, _) => {
+      old_run is not none or (before.current_run() is none and not before.is_lamp_in_doubt)
+    })
+
+    kept_turn = tx.keeps_rule("a run only starts on a free, dark enlarger", starts_when_free)
+    proved require kept_turn
+
+    doubt_is_saved = runs.all_changes(before.runs, (_, _, new_run) => {
+      new_run?.status != :relay_failed or is_lamp_in_doubt
+    })
+
+    kept_doubt = tx.keeps_rule("a relay failure leaves the lamp in doubt", doubt_is_saved)
+    proved require kept_doubt
   }
 }

@@ -7,14 +7,28 @@ fn run_with(least_ms: [Int], status: run.Status = :running) -> Run {
   Run { plan_id: "p", started_at: Moment.epoch(), pause_ms: 0, steps, exposures, status }
 }
 
+// Returns the rule that a change to this state breaks.
+fn broken_by(before: State, change: fn(edit State)) -> Text? {
+  var after = copy before, tx = saved_state.fake_tx("", Moment.epoch())
+  change(edit after)
+  saved_state.run_rules(before, after, edit tx)
+  broken = try tx.broken_rule
+  copy Str(broken.text())
+}
+
+fn state_with(was: Run) -> State {
+  var state = State {}
+  state.runs.insert("r", was)
+  state
+}
+
 // Returns whether the rules let a run be replaced, or with none, removed.
 fn may_become(was: Run, now: Run?) -> Bool {
-  var before = State {}
-  before.runs.insert("r", was)
-  var after = copy before, tx = saved_state.fake_tx("", Moment.epoch())
-  if now is some(row) { after.runs.put("r", row) } else { after.runs.remove("r") }
-  saved_state.run_rules(before, after, edit tx)
-  tx.broken_rule is none
+  broken = broken_by(state_with(was), state => {
+    if now is some(row) { state.runs.put("r", row) } else { state.runs.remove("r") }
+  })
+
+  broken is none
 }
 
 test "a recorded exposure is never changed or lost" {
@@ -28,4 +42,66 @@ test "a recorded exposure is never changed or lost" {
 test "a run that has ended stays as it is" {
   expect not may_become(run_with([1], :terminated), run_with([1], :running))
   expect not may_become(run_with([1], :terminated), run_with([1, 2], :terminated))
+}
+
+test "a run keeps its plan, its start and its pause" {
+  was = run_with([1])
+  expect not may_become(was, Run { ..was, plan_id: "other" })
+  expect not may_become(was, Run { ..was, started_at: was.started_at + 1s })
+  expect not may_become(was, Run { ..was, pause_ms: 1 })
+}
+
+test "a run has no more exposures than steps, even counting one that's under way" {
+  too_many = "a run has no more exposures than steps"
+  before = state_with(run_with([1, 2]))
+  expect may_become(run_with([1, 2]), Run { ..run_with([1, 2]), is_lit: true })
+  expect may_become(run_with([1, 2]), run_with([1, 2, 3]))
+  expect broken_by(before, state => state.runs.put("r", run_with([1, 2, 3, 4]))) == too_many
+  expect broken_by(before, state => state.runs.put("r", Run {
+    ..run_with([1, 2, 3]),
+    is_lit: true,
+  })) == too_many
+}
+
+// Returns a state that has the plan "p" and a run that has ended, and a new run of that plan.
+fn ready_to_start() -> (State, Run) {
+  var state = state_with(run_with([], :stopped))
+  planned = plan.for_print(9, [plan.Offset { region: "sky", stops: stops.Stops { twelfths: 12 } }])
+  state.plans.insert("p", planned)
+  (state, Run { ..run_with([]), steps: planned.steps })
+}
+
+test "a run starts with its plan's steps, and none of them exposed" {
+  (before, good) = ready_to_start()
+  expect broken_by(before, state => state.runs.insert("new", good)) is none
+
+  bad = [
+    Run { ..good, plan_id: "missing" },
+    Run { ..good, steps: good.steps[..1] },
+    Run { ..good, steps: good.steps.reversed() },
+    Run { ..good, exposures: run_with([1]).exposures },
+  ]
+
+  for started in bad {
+    expect broken_by(before, state => state.runs.insert("new", started))
+      == "a run starts with its plan's steps, none exposed"
+  }
+}
+
+test "a run doesn't start during another, or while the lamp is in doubt" {
+  (ready, good) = ready_to_start()
+  var before = ready
+  if each(true, false) { before.runs.insert("other", good) } else { before.is_lamp_in_doubt = true }
+  expect broken_by(before, state => state.runs.insert("new", good))
+    == "a run only starts on a free, dark enlarger"
+}
+
+test "a run can't end in a relay failure without leaving the lamp in doubt" {
+  is_in_doubt = each(true, false)
+  broken = broken_by(state_with(run_with([1])), state => {
+    state.runs.put("r", run_with([1], :relay_failed))
+    state.is_lamp_in_doubt = is_in_doubt
+  })
+
+  expect broken == if is_in_doubt { none } else { "a relay failure leaves the lamp in doubt" }
 }

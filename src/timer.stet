@@ -76,16 +76,13 @@ fn expose_steps(enlarger: Relay, id: Str, current: Run) -> Ending {
   for index, step in current.steps {
     if index > 0 { _ = tasks.sleep(Duration.from_ms(current.pause_ms)) }
     if tasks.is_canceled() { return :cut_short }
-    save_progress(state => state.edit_run(id, row => { row.is_lit = true }))
+    save_progress(state => state.edit_run(id, row => row.begin_step(index)))
     if tasks.is_canceled() { return :cut_short }  // The cancel came during that save.
     exposure = lamp.expose(enlarger, Duration.from_ms(step.ms))
 
     // The log comes first, so that it has the exposure even if the disk fails.
     log_exposure(id, index, step, exposure)
-    save_progress(state => state.edit_run(id, row => {
-      row.exposures.push(exposure)
-      row.is_lit = false
-    }))
+    save_progress(state => state.edit_run(id, row => row.record(exposure)))
 
     if exposure.ending is not :completed { return exposure.ending }
   }
