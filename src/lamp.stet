@@ -18,29 +18,70 @@ pub fn expose(enlarger: Relay, time: Duration) -> Exposure {
   claim Relay.turn_on.calls.size == 1
   claim if result.ending is not :relay_failed { last Relay.turn_off(_) returned :confirmed }
 
+  // "Off" isn't sent before the time is up, unless "on" failed or the wait was canceled.
+  claim before Relay.turn_off(_) {
+    not Relay.turn_on returned :confirmed or sleep returned false or any now returned at {
+      any light_up(_) returned started { at >= started.on.sent + time }
+    }
+  }
+
+  // Until then it only sleeps for the time that's left, and not at all after a cancel.
+  claim before sleep(length) {
+    Relay.turn_on returned :confirmed
+      and Relay.turn_off never called
+      and sleep never returned false
+      and last now returned at
+      and any light_up(_) returned started { length > 0s and at + length == started.on.sent + time }
+  }
+
+  claim never uses tasks except [sleep, repeat_off, Relay.turn_on, Relay.turn_off]
+
+  // The ending says which of those happened.
+  claim (result.ending is :relay_failed)
+    == (not Relay.turn_on returned :confirmed
+      or any Relay.turn_off(_) returned answer { answer is not :confirmed })
+  claim if result.ending is not :relay_failed {
+    (result.ending is :cut_short) == sleep returned false
+  }
+
   lit = light_up(enlarger)
   if lit.answer is not :confirmed { return lit.put_out(enlarger, :relay_failed) }
 
   // Counting from when "on" was sent gives "off" the same time to reach the relay.
-  slept = tasks.sleep(lit.on.sent + time - Clock.monotonic())
-  lit.put_out(enlarger, if slept is :woke { :completed } else { :cut_short })
+  ending = burn_until(lit.on.sent + time)
+  lit.put_out(enlarger, ending)
 }
+
+// A proof doesn't know how long a sleep lasts, so it's the clock that says when the time is up.
+fn burn_until(deadline: MonotonicTime) -> Ending {
+  loop {
+    left = deadline - now()
+    if left <= 0s { return :completed }
+    if not sleep(left) { return :cut_short }
+  }
+}
+
+// Claims can't ask about std's own calls of these two.
+fn now() -> MonotonicTime { Clock.monotonic() }
+
+// Returns false if this task is canceled first.
+fn sleep(length: Duration) -> Bool { tasks.sleep(length) is :woke }
 
 // A lamp that may be burning. It can't be dropped, and only `put_out` finishes it.
 unique type Lit { on: Window, answer: Answer } must finish
 
 fn light_up(enlarger: Relay) -> Lit {
-  sent = Clock.monotonic()
+  sent = now()
   answer = enlarger.turn_on()
-  Lit { on: Window { sent, answered: Clock.monotonic() }, answer }
+  Lit { on: Window { sent, answered: now() }, answer }
 }
 
 fn Lit.put_out(take self, enlarger: Relay, ending: Ending) -> Exposure {
   Lit { on, answer } = take self
-  sent = Clock.monotonic()
+  sent = now()
   is_prompt = enlarger.turn_off() is :confirmed
   is_off = is_prompt or repeat_off(enlarger, sent + off_patience)
-  off = Window { sent, answered: Clock.monotonic() }
+  off = Window { sent, answered: now() }
   given: Light = match answer {
     :confirmed if is_off => :measured(light.measure(on, off))
     :confirmed => :at_least((off.sent - on.answered).ms())
@@ -53,7 +94,7 @@ fn Lit.put_out(take self, enlarger: Relay, ending: Ending) -> Exposure {
 
 // Returns whether the relay confirmed "off" before the deadline.
 fn repeat_off(enlarger: Relay, deadline: MonotonicTime) -> Bool {
-  while Clock.monotonic() < deadline {
+  while now() < deadline {
     if enlarger.turn_off() is :confirmed { return true }
     _ = tasks.uncanceled(1s, () => tasks.sleep(100ms))
   }
