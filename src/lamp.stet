@@ -16,6 +16,7 @@ pub data Exposure { ending: Ending, light: Light }
 pub fn expose(enlarger: Relay, time: Duration) -> Exposure {
   claim after Relay.turn_on(_) returned _ { Relay.turn_off called }
   claim Relay.turn_on.calls.size == 1
+  claim Lit.put_out returned result
   claim if result.ending is not :relay_failed { last Relay.turn_off(_) returned :confirmed }
 
   // "Off" isn't sent before the time is up, unless "on" failed or the wait was canceled.
@@ -71,12 +72,43 @@ fn sleep(length: Duration) -> Bool { tasks.sleep(length) is :woke }
 unique type Lit { on: Window, answer: Answer } must finish
 
 fn light_up(enlarger: Relay) -> Lit {
+  // The window runs from a time before the command to one after its answer.
+  claim before Relay.turn_on(_) { now called }
+  claim now.calls.first()?.result == result.on.sent
+  claim after Relay.turn_on(_) returned answer {
+    answer == result.answer and now returned result.on.answered
+  }
+
   sent = now()
   answer = enlarger.turn_on()
   Lit { on: Window { sent, answered: now() }, answer }
 }
 
 fn Lit.put_out(take self, enlarger: Relay, ending: Ending) -> Exposure {
+  // What's measured runs from a time before the first "off" to one after an "off" was confirmed.
+  claim before Relay.turn_off(_) { now called }
+  claim before light.measure(on, off) {
+    on == @on
+      and @answer is :confirmed
+      and now.calls.first()?.result == off.sent
+      and last Relay.turn_off(_) returned :confirmed
+      and after Relay.turn_off(_) returned _ { now returned off.answered }
+  }
+
+  // The light is that measurement, or else no more than is certain.
+  claim match result.light {
+    :measured(found) =>
+      light.measure returned found or (@answer is :not_sent and found.burned_ms == 0)
+    :at_least(ms) => ms == 0
+      or (@answer is :confirmed
+        and now.calls.first()?.result is some(first)
+        and 1000 * ms <= (first - @on.answered).micros())
+  }
+
+  claim if @answer is :confirmed and Relay.turn_off returned :confirmed {
+    result.light is :measured(_)
+  }
+
   Lit { on, answer } = take self
   sent = now()
   is_prompt = enlarger.turn_off() is :confirmed

@@ -62,6 +62,13 @@ test "an unconfirmed \"on\" is followed by \"off\" at once" with Signal = FakeSi
   expect exposure == Exposure { ending: :relay_failed, light: :at_least(0) }
 }
 
+test "any 2xx confirms a command, and no other status does" with Signal = FakeSignal {} {
+  status = each(200, 202, 299, 302, 304, 400, 404, 503)
+  reply = "HTTP/1.1 {status} Reply\r\ncontent-length: 0\r\n\r\n"
+  expected: Ending = if status < 300 { :completed } else { :relay_failed }
+  expect expose_with([reply, ok], 1s).0.ending == expected
+}
+
 test "if \"off\" is never confirmed, only the least light is known" with Signal = FakeSignal {} {
   expect expose_with([ok], 12s).0 == Exposure { ending: :relay_failed, light: :at_least(11_990) }
 }
