@@ -6,7 +6,11 @@ import server/scenarios { FakeResponse, PeerRequest, Peers, Reply, anonymous, pe
 import ./main
 
 // A relay that keeps what really happened to the lamp.
-pub shared type FakeRelay { pub lit_at: Moment? = none, pub burns_ms: List<Int> = [] }
+pub shared type FakeRelay {
+  pub lit_at: Moment? = none,
+  pub burns_ms: List<Int> = [],
+  pub burning_since: MonotonicTime? = none,
+}
 
 pub FakeRelay is Peers {
   fn respond(edit self, request: PeerRequest) -> FakeResponse {
@@ -14,8 +18,11 @@ pub FakeRelay is Peers {
     if json.parse(request.body).at("on").bool() catch _ { panic("it's on or off") } {
       expect @lit_at is none  // Two exposures never overlap.
       @lit_at = request.at
-    } else if @lit_at.take() is some(since) {
-      @burns_ms.push((request.at - since).ms())
+      @burning_since = Clock.monotonic()
+    } else {
+      // `request.at` is a date in whole milliseconds, so a difference of two can be one out.
+      if @burning_since.take() is some(since) { @burns_ms.push((Clock.monotonic() - since).ms()) }
+      @lit_at = none
     }
 
     FakeResponse { status: 204 }

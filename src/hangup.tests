@@ -41,8 +41,7 @@ fn wait_until(time: Moment) { wait(time - Moment.from_ms(checkpoint().at)) }
 
 // The relay, the record and the log all have to say that the step burned this long.
 fn expect_step(service: HostProcess, id: Str, index: Int, status: Str, burned_ms: Int) {
-  // The simulated date strays by microseconds, and the fake relay rounds down.
-  expect burned_ms - 1 <= Peers.burns_ms[index] <= burned_ms
+  expect Peers.burns_ms[index] == burned_ms
   shown = record_of(id)
   expect shown.text_at("steps.{index}.status") == status
   expect shown.int_at("steps.{index}.burned_ms") == burned_ms

@@ -137,8 +137,7 @@ test "whatever fails, the lamp ends up off and the record is true" {
     since = checkpoint()
     is_terminated = each(false, true)
 
-    // The fake relay measures by the date, so it would be wrong itself if that jumped.
-    simulate(except: [:clock_jump], () => {
+    simulate(() => {
       wait(4s)
       if is_terminated { send_sigterm() } else { wait(4s) }
       if since.exit_codes().has(0) { expect Peers.lit_at is none }

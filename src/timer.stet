@@ -12,6 +12,11 @@ import ./state { State, database, save_progress }
 // The server only cancels background work once its requests have drained, which can take seconds.
 // The lamp can't wait for that, so this listens for the signal itself.
 pub fn drive(enlarger: Relay) {
+  claim never uses lamp.expose except [expose_steps]
+
+  // Once no more runs can start, "off" is sent.
+  claim after carry_out_runs(_) returned _ { Relay.turn_off called }
+
   http.finish_before_shutdown(() => {
     tasks.cancel_when(() => carry_out_runs(enlarger), () => { _ = Signal.wait_for_term() })
     switch_off_for_exit(enlarger)
@@ -39,6 +44,15 @@ fn carry_out_runs(enlarger: Relay) {
 
 // Returns false if this task was canceled, and has nothing left to do.
 fn carry_out_next_run(enlarger: Relay) -> Bool {
+  claim before expose_steps(_, id, current) {
+    any State.current_run(_) returned found { found == (id, current) }
+  }
+
+  claim before end_run(_, status) {
+    (status is :completed) == (expose_steps returned :completed)
+      and (status is :relay_failed) == (expose_steps returned :relay_failed)
+  }
+
   if not wait_for(state => state.current_run() is not none) { return false }
   (id, current) = database.state().current_run() else panic("only the timer ends a run")
   ending = tasks.cancel_when(() => expose_steps(enlarger, id, current), wait_for_stop)
@@ -73,21 +87,58 @@ fn wait_for(test: pure fn(State) -> Bool) -> Bool {
 
 // Exposes the steps in order, until one doesn't complete or this task is canceled.
 fn expose_steps(enlarger: Relay, id: Str, current: Run) -> Ending {
+  // The nth exposure lasts the nth step's time, and only follows ones that completed.
+  claim before lamp.expose(_, time) {
+    current.steps.get(lamp.expose.calls.size) is some(next) and time == Duration.from_ms(next.ms)
+  }
+
+  claim before lamp.expose(_, _) {
+    every lamp.expose(_, _) returned earlier { earlier.ending is :completed }
+  }
+
+  // It's saved as begun first, so that a crash can't hide it.
+  claim before lamp.expose(_, _) { last save_begun(id, lamp.expose.calls.size) returned _ }
+
+  // What's logged and saved is what the lamp reported, for each exposure, and the log comes first.
+  claim after lamp.expose(_, _) returned done { save_exposure(id, done) called }
+  claim before save_exposure(_, saved) {
+    last log_exposure(id, _, _, saved) returned _ and last lamp.expose(_, _) returned saved
+  }
+
+  claim before log_exposure(_, index, step, logged) {
+    last lamp.expose(_, _) returned logged
+      and index + 1 == lamp.expose.calls.size
+      and current.steps.get(index) == step
+  }
+
+  claim if succeeds {
+    (result is :completed)
+      == (lamp.expose.calls.size == current.steps.size
+        and every lamp.expose(_, _) returned done { done.ending is :completed })
+  }
+
   for index, step in current.steps {
     if index > 0 { _ = tasks.sleep(Duration.from_ms(current.pause_ms)) }
     if tasks.is_canceled() { return :cut_short }
-    save_progress(state => state.edit_run(id, row => row.begin_step(index)))
+    save_begun(id, index)
     if tasks.is_canceled() { return :cut_short }  // The cancel came during that save.
     exposure = lamp.expose(enlarger, Duration.from_ms(step.ms))
 
     // The log comes first, so that it has the exposure even if the disk fails.
     log_exposure(id, index, step, exposure)
-    save_progress(state => state.edit_run(id, row => row.record(exposure)))
-
+    save_exposure(id, exposure)
     if exposure.ending is not :completed { return exposure.ending }
   }
 
   :completed
+}
+
+fn save_begun(id: Str, index: Int) {
+  save_progress(state => state.edit_run(id, row => row.begin_step(index)))
+}
+
+fn save_exposure(id: Str, exposure: Exposure) {
+  save_progress(state => state.edit_run(id, row => row.record(exposure)))
 }
 
 fn end_run(id: Str, status: Status) {

@@ -4,7 +4,8 @@ import server/scenarios {
   set_peer, wait,
 }
 import ./darkroom {
-  FakeRelay, add_print, record_of, start_print, statuses, post_run, with_exact_times, with_server,
+  FakeRelay, add_plan, add_print, record_of, start_print, statuses, post_run, with_exact_times,
+  with_server,
 }
 
 with scenarios, Peers = FakeRelay {}
@@ -27,12 +28,58 @@ test "a run exposes each step in order, and records and logs it" {
 
 test "a relay's steady delay doesn't change an exposure" {
   with_exact_times(() => {
+    since = checkpoint()
     set_peer("relay", :slow(150ms))
     id = start_print()
     wait(10s)
     expect Peers.burns_ms == [2000, 2520, 1000]
     expect record_of(id).int_at("steps.1.burned_ms") == 2520
     expect record_of(id).int_at("steps.1.margin_ms") == 150
+    expect since.was_logged(`"step":2,"planned_ms":2520,"burned_ms":2520,"margin_ms":150}`)
+  })
+}
+
+type Area = sky | sea | face  // With only three, offsets often share a region.
+type Nudge = Int where -12 <= it <= 12
+type Nudges = List<(Area, Nudge)> where it.size <= 6
+type BaseMs = Int where 100 <= it <= 20_000
+
+// This goes from the text that a printer sends to the relay, against floating point.
+test "the lamp burns for base × 2^offset, for each region of any print" (
+  base_ms: BaseMs,
+  nudges: Nudges,
+) {
+  with_exact_times(() => {
+    plan_id = add_plan("/prints", json.object().put("base_ms", base_ms).finish())
+    var totals = Map.of_pairs([("base", 0)])
+    for (area, twelfths) in nudges {
+      body = json.object().put("region", area.name).put("stops", "{twelfths}/12").finish()
+      expect anonymous().post("/plans/{plan_id}/offsets", body).status() == 200
+      totals.get_or_insert(area.name, 0) += twelfths
+    }
+
+    id = post_run(plan_id).text_at("id")
+    for _ in 0..3 { wait(10m) }  // A longer wait would move the clock in jumps.
+    shown = record_of(id)
+    expect shown.text_at("status") == "completed" and Peers.lit_at is none
+    expect Peers.burns_ms.size == totals.size and shown.int_at("steps.size") == totals.size
+    for index, total in totals.entry_list() {
+      ms = (F64(base_ms) * F64(2).pow(F64(total.value) / 12.0)).round().to_int()
+        else panic("it fits")
+      expect Peers.burns_ms[index] == ms
+      expect shown.text_at("steps.{index}.name") == total.key
+      expect shown.int_at("steps.{index}.burned_ms") == ms
+    }
+  })
+}
+
+test "the pause between steps is 5 s unless another is asked for" {
+  with_exact_times(() => {
+    id = anonymous().post("/runs", json.object().put("plan", add_print()).finish()).text_at("id")
+    wait(6950ms)
+    expect statuses(id) == ["running", "completed", "not_started", "not_started"]
+    wait(100ms)
+    expect statuses(id) == ["running", "completed", "lit", "not_started"]
   })
 }
 
