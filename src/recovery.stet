@@ -27,6 +27,13 @@ pub fn is_needed_at_start() -> Bool { not Startup.take_clean_start() and is_need
 // run can start meanwhile, since a late "on" would fog its paper and a late "off" would cut a step
 // short unnoticed. Returns false if this task is canceled first.
 pub fn make_lamp_safe(enlarger: Relay) -> Bool {
+  // The doubt only ends on an "off" that the relay confirmed.
+  claim before try_to_save_doubt(is_in_doubt) {
+    is_in_doubt or last Relay.turn_off(_) returned :confirmed
+  }
+
+  claim if result { last try_to_save_doubt(false) returned true }
+
   logging.warn("the lamp may be on, so it's being switched off")
   var quiet_from = Clock.monotonic() + max_command_delay
   while not tasks.is_canceled() {

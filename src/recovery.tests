@@ -1,7 +1,7 @@
 import json
 import server/scenarios {
-  Peers, becomes_true, checkpoint, kill, power_loss, send_sigterm, set_disk_fault, set_peer, start,
-  wait, write_file,
+  Peers, anonymous, becomes_true, checkpoint, kill, power_loss, run_command, send_sigterm,
+  set_disk_fault, set_peer, start, wait, write_file,
 }
 import ./darkroom {
   FakeRelay, add_print, post_run, record_of, start_print, statuses, with_exact_times, with_server,
@@ -73,6 +73,50 @@ test "an \"on\" that arrives late is put out" {
   })
 }
 
+test "runs are refused until 30 s after the last command that went unconfirmed" {
+  with_exact_times(() => {
+    plan_id = add_print()
+    set_peer("relay", :status(500))
+    expect post_run(plan_id).status() == 202
+    wait(each(100ms, 20s, 45s))
+    set_peer("relay", :ok)
+    wait(28_500ms)  // Commands are a second apart, so the last bad one was up to 29.5 s ago.
+    expect post_run(plan_id).text_at("error") == "lamp_in_doubt"
+    wait(3s)
+    expect post_run(plan_id).status() == 202
+  })
+}
+
+test "a restart begins the 30 s again" {
+  with_exact_times(() => {
+    plan_id = add_print()
+    expect post_run(plan_id).status() == 202
+    wait(1s)
+    kill()
+    start([])
+    wait(20s)
+    since = checkpoint()
+    start([])
+    expect since.exit_codes() == [1]
+    wait(29s)
+    expect post_run(plan_id).text_at("error") == "lamp_in_doubt"
+    wait(2s)
+    expect post_run(plan_id).status() == 202
+  })
+}
+
+test "a shutdown whose \"off\" goes unconfirmed leaves the lamp in doubt, even between runs" {
+  with_exact_times(() => {
+    since = checkpoint()
+    set_peer("relay", :status(500))
+    send_sigterm()
+    expect since.exit_codes() == [1]
+    set_peer("relay", :ok)
+    start([])
+    expect post_run(add_print()).text_at("error") == "lamp_in_doubt"
+  })
+}
+
 test "SIGTERM ends the service within 10 s, even if the relay hangs" {
   with_exact_times(() => {
     _ = start_print()
@@ -94,6 +138,43 @@ test "if the disk fails during a step, the lamp goes off on time and the log has
     wait(10s)
     expect Peers.lit_at is none and Peers.burns_ms == [2000]
     expect since.was_logged(`"step":1,"planned_ms":2000,"burned_ms":2000,`)
+  })
+}
+
+test "if the disk fails in a pause, the next step doesn't start" {
+  with_exact_times(() => {
+    _ = start_print()
+    wait(2500ms)
+    set_disk_fault(:error)
+    wait(10s)
+    expect Peers.lit_at is none and Peers.burns_ms == [2000]
+  })
+}
+
+test "on a failed disk a stop is refused, but SIGTERM still puts the lamp out and logs it" {
+  with_exact_times(() => {
+    since = checkpoint()
+    id = start_print()
+    wait(500ms)
+    set_disk_fault(:error)
+    expect anonymous().post("/runs/{id}/stop", "").status() == 503
+    expect Peers.lit_at is not none
+    send_sigterm()
+    expect since.exit_codes() == [1]  // The saved run still says that the lamp may be on.
+    expect Peers.lit_at is none and Peers.burns_ms.size == 1
+    expect since.was_logged(
+      `"cut_short","step":1,"planned_ms":2000,"burned_ms":` + "{Peers.burns_ms[0]},"
+    )
+  })
+}
+
+test "a second copy of the service leaves the first one's lamp alone" {
+  with_exact_times(() => {
+    _ = start_print()
+    wait(500ms)
+    expect run_command("").exit_code == 3
+    wait(10s)
+    expect Peers.burns_ms == [2000, 2520, 1000]
   })
 }
 
