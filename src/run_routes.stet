@@ -43,6 +43,24 @@ fn view(id: Str, shown: Run) -> RunView {
 }
 
 fn step_view(shown: Run, index: Int) -> StepView {
+  claim result.name == shown.steps[index].name and result.ms == shown.steps[index].ms
+
+  // A step shows just the light that was recorded for it.
+  claim if shown.exposures.get(index) is some(ended) {
+    result.status == ended.ending.name and match ended.light {
+      :measured(found) => result.burned_ms == found.burned_ms
+        and result.margin_ms == found.margin_ms
+        and result.at_least_ms is none
+      :at_least(ms) => result.at_least_ms == ms and result.burned_ms is none
+    }
+  } else {
+    result.burned_ms is none
+  }
+
+  // One that may have had light is never shown as if it had none.
+  claim (result.status == "not_started")
+    == (index > shown.exposures.size or (index == shown.exposures.size and not shown.is_lit))
+
   step = shown.steps[index]
   planned = StepView { name: step.name, stops: step.stops, ms: step.ms, status: "not_started" }
   if index == shown.exposures.size and shown.is_lit {

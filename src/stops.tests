@@ -10,6 +10,16 @@ test "refuses what it can't hold exactly" {
     is none
 }
 
+test "any fraction is read exactly, or refused if no offset equals it" {
+  offsets = List.filled_by(721, i => i - 360)
+  for denominator in 1..=24 {
+    for numerator in -400..=400 {
+      equal = offsets.first_where(twelfths => twelfths * denominator == numerator * 12)
+      expect twelfths_in("{numerator}/{denominator}") == equal
+    }
+  }
+}
+
 test "refuses an offset that's too large" {
   expect twelfths_in(each("31", "-361/12", "9223372036854775807", "-9223372036854775808")) is none
 }
