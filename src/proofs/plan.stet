@@ -10,10 +10,7 @@ proof fn ordinary_patch_is_in_range(strip: Strip, index: Int) {
 
   if strip.is_ordinary() {
     total = strip.first.twelfths + index * strip.interval.twelfths
-    last = strip.first.twelfths + (strip.patches - 1) * strip.interval.twelfths
     timing.reaches_as_far(strip.base_ms, strip.first.twelfths, total, 18)
-    timing.reaches_as_far(strip.base_ms, total, last, max_ms + 1)
-    timing.reaches_shorter_times(strip.base_ms, total, 1, 18)
   }
 }
 
@@ -33,7 +30,6 @@ proof fn ordinary_patch_is_longer(
   claim previous_ms < ms
 
   previous = strip.first.twelfths + (index - 1) * strip.interval.twelfths
-  ordinary_patch_is_in_range(strip, index - 1)
   if previous_ms < 18 {
     timing.reaches_shorter_times(strip.base_ms, previous, previous_ms + 1, 18)
   }

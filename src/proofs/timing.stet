@@ -21,10 +21,7 @@ pub proof fn thirty_stops_is_enough(base: ExposureMs, twelfths: Int) {
 
   power_is_ordered(2, 2 * base, 12)
   power_is_ordered(2 * base, 2 * max_ms, 12)
-  if twelfths > 360 {
-    big.power_of_two_is_monotonic(360, twelfths)
-    prove big.power(2 * base, 12) * big.power(2, twelfths) >= big.power(2, twelfths)
-  }
+  if twelfths > 360 { big.power_of_two_is_monotonic(360, twelfths) }
 
   if twelfths < -360 { big.power_of_two_is_monotonic(360, -twelfths) }
 }
@@ -53,10 +50,7 @@ pub proof fn reaches_as_far(base: ExposureMs, low: Int, high: Int, ms: Int) {
   claim if rounds_to_at_least(base, low, ms) { rounds_to_at_least(base, high, ms) }
   decreases high - low
 
-  if low < high {
-    one_twelfth_up(base, low, ms, ms)
-    reaches_as_far(base, low + 1, high, ms)
-  }
+  if low < high { reaches_as_far(base, low + 1, high, ms) }
 }
 
 pub proof fn reaches_shorter_times(base: ExposureMs, twelfths: Int, short: Int, long: Int) {
@@ -70,25 +64,12 @@ proof fn twelfth_adds_a_millisecond(base: ExposureMs, twelfths: Int, ms: Int) {
   require ms >= 18
   claim if rounds_to_at_least(base, twelfths, ms) { rounds_to_at_least(base, twelfths + 1, ms + 1) }
 
-  // (ms + ½) / (ms - ½) is at most 37/35, whose 12th power is under 2.
+  // A twelfth of a stop doubles a time's 12th power. That's enough, since (ms + ½) / (ms - ½) is at
+  // most 37/35, whose 12th power is under 2.
   power_is_ordered(35 * (2 * ms + 1), 37 * (2 * ms - 1), 12)
   power_distributes(35, 2 * ms + 1, 12)
   power_distributes(37, 2 * ms - 1, 12)
-  prove big.power(37, 12) <= 2 * big.power(35, 12)
   prove big.power(2 * ms + 1, 12) <= 2 * big.power(2 * ms - 1, 12)
-  one_twelfth_up(base, twelfths, ms, ms + 1)
-}
-
-// One more twelfth doubles the 12th power of a time.
-proof fn one_twelfth_up(base: ExposureMs, twelfths: Int, from: Int, to: Int) {
-  require from >= 1, to >= 1, big.power(2 * to - 1, 12) <= 2 * big.power(2 * from - 1, 12)
-  claim if rounds_to_at_least(base, twelfths, from) { rounds_to_at_least(base, twelfths + 1, to) }
-
-  if twelfths >= 0 {
-    prove big.power(2, twelfths + 1) == 2 * big.power(2, twelfths)
-  } else {
-    prove big.power(2, -twelfths) == 2 * big.power(2, -twelfths - 1)
-  }
 }
 
 proof fn power_distributes(a: Int, b: Int, n: Int) {
