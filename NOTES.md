@@ -22,6 +22,10 @@
    written, the lamp is still switched on time and the run's record is still saved.
 9. The relay takes `PUT /lamp` with `{"on":true}` or `{"on":false}`, and a 2xx means that the lamp
    has switched.
+10. A good plan is never refused. A print has a step for the base and for each region, and a saved
+    plan's steps always match its offsets.
+11. A run's steps are the ones that its plan had when it started, and it never has more exposures
+    than steps.
 
 ## Other rules that a user would notice
 - An offset is text, such as "1", "+1/3" or "-5/6". It has to be a whole number of twelfths of a
@@ -40,7 +44,7 @@
   `lamp_in_doubt`. That lasts until the relay confirms an "off" that's sent at least 30 s after any
   command that could still be on its way. A restart begins the 30 s again.
 - At shutdown "off" is sent even between runs. If the relay doesn't answer, the service gives up on
-  it within 10 s. It exits with 1 if it leaves the lamp in doubt.
+  it within 10 s. It exits with 1 if it leaves the lamp in doubt, or can't save that a run ended.
 - If the data can't be opened, "off" is sent once, unless another copy of the service has the data.
 - A step only starts once that's been saved, and so does a stop. So on a failed disk a stop is
   refused, though the step still ends on time, or at SIGTERM, and is logged.

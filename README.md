@@ -61,25 +61,52 @@ again, so run it under a supervisor that restarts it. Don't suspend it with Ctrl
 since the lamp stays as it is until the service is resumed.
 
 ## What's proved
-- Each step's time in a plan is base × 2^offset, to the nearest millisecond. A region's offset is
-  the sum of all that were added to it, and no order of adding them gives it another time.
-- A strip has the patches that were asked for, at the offsets that were asked for. That its times
-  strictly increase is checked on every call, and a strip is refused if they don't.
+**Plans**
+- Each step's time is base × 2^offset, to the nearest millisecond. A region's offset is the sum of
+  all that were added to it, and no order of adding them gives it another time.
+- A print has the base, and then one step for each region, in the order they were first named. The
+  planner refuses it only if it has over 200 offsets, or a time that isn't from 1 ms to a day.
+- A strip has the patches that were asked for, at the offsets that were asked for. If it goes up,
+  from a first patch of 18 ms or more to a last of a day or less, its times strictly increase and the
+  planner accepts it. Any other strip is checked on every call, and refused if they don't increase.
+
+**The lamp**
+- A run's steps are exposed in order, each for its own time and at most once, and none follows one
+  that didn't complete. The timer only calls a run `completed` if every step was.
 - An exposure sends "on" once and then "off", unless the service crashes in between. Unless it
   reports that the relay failed, the relay confirmed that "off".
-- Given the times at which "on" and "off" were sent and answered, the true burn is within
-  `margin_ms` of `burned_ms`, if the relay switched between each command and its answer. The margin
-  is at most 1.5 ms more than the average wait for those answers. Taking the times is only tested.
-- No change to the stored data removes a run, alters a recorded exposure, or edits a run that has
-  ended. This relies on the store's library.
+- "Off" isn't sent until the step's time has passed on the service's clock, counting from just before
+  "on" was sent, unless "on" failed or the step was cut short. Meanwhile the exposure only sleeps for
+  the time that's left. That the machine wakes it promptly is only tested.
+- The true burn is within `margin_ms` of `burned_ms`, if the relay switched between each command and
+  its answer. The clock is read on both sides of those, and the margin is at most 1.5 ms more than the
+  average wait for the answers.
+- Each exposure is handed unchanged to the log and then to the store, and a run's steps show the light
+  that's stored for them. Writing the log's line, the row and the JSON is only tested.
+- A lamp in doubt is only declared safe after an "off" that the relay confirmed. The 30 s wait for
+  stray commands is only tested.
+
+**The stored data.** No route, and nothing that the timer does, can break these rules. The proofs
+rely on the store's library, and the store also checks the rules at every change. Rows that were saved
+before a rule was added aren't checked again.
+- A saved print has just the steps that its base and offsets call for. A saved strip's times match its
+  patches' offsets, and increase. No plan is removed or changed, except that a print gains offsets.
+- A run starts with its plan's steps and keeps them. It never starts while an earlier one is under way
+  or the lamp is in doubt, and one that ends as `relay_failed` leaves the lamp in doubt.
+- A run has no more exposures than steps. This rests on checks at run time, that a step is the run's
+  next before its lamp is lit, and that it has begun before it's recorded.
+- No change removes a run, alters a recorded exposure, or edits a run that has ended.
 
 ## What's only tested, or checked at run time
 - The store checks at every change that only one run is under way.
-- It's only tested that offsets are read and saved correctly, that good plans are accepted, and that
-  the base and each region get a step.
-- It's only tested that steps run in order and on time, that SIGTERM and a stop put the lamp out,
-  and that the log and the record match what the relay did. A simulation adds crashes, power cuts,
-  disk faults and lost or late commands, and test/darkroom.py runs the built program in real time.
+- It's only tested that requests and their offsets are read correctly and reach the planner, that a
+  good plan or run is then saved, and that a strip under 18 ms is accepted if its times increase. A
+  generated scene follows prints from the request to the relay.
+- It's only tested that "on" and "off" are the right HTTP requests, and that just a 2xx confirms one.
+- It's only tested that the timer takes up each new run and never resumes an old one, that pauses
+  last as long as they should, that SIGTERM and a stop cut a step short, and that the log and the
+  record match what the relay did. A simulation adds crashes, power cuts, disk faults, jumps of the
+  date and lost or late commands, and test/darkroom.py runs the built program in real time.
 - It's only tested that hang-ups change nothing. Scenes send any number of them around a SIGTERM or
   Ctrl-C at any point in a run, and test/darkroom.py closes a real terminal and a real pipe.
 - It has only met fake relays. A real lamp's warm-up and afterglow aren't counted.
