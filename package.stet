@@ -10,3 +10,5 @@ limits src/main.stet
   // The lamp is only ever lit for an exposure, and only the timer makes those.
   only src/lamp may use src/relay.Relay.turn_on
   only src/timer may use src/lamp.expose
+  // No change to the stored data is let off the proofs of its rules.
+  nobody may use saved_state.Tx.skip_proof
