@@ -2,7 +2,10 @@
 import fake_net { Network }
 import json
 import sim
-import server/scenarios { FakeResponse, PeerRequest, Peers, Reply, anonymous, peer_address }
+import server/scenarios {
+  FakeResponse, HostProcess, PeerRequest, Peers, Reply, anonymous, becomes_true, peer_address,
+  start_command,
+}
 import ./main
 
 // A relay that keeps what really happened to the lamp.
@@ -39,6 +42,22 @@ pub fn with_exact_times(scene: fn()) {
     sim.set_max_delay(0ms)
     Network.set_faults(fake_net.no_faults)
     scene()
+  })
+}
+
+// Starts the service as a command, so that a scene can send it any signal.
+pub fn start_service() -> HostProcess {
+  service = start_command("")
+  expect becomes_true(5s, () => service.stdout().starts_with("ready"))
+  service
+}
+
+pub fn with_service(scene: fn(HostProcess)) {
+  settings = ["RELAY_URL={peer_address("relay")}", "PORT={scenarios.port}"]
+  scenarios.run(main.main, autostart: false, settings: settings, () => {
+    sim.set_max_delay(0ms)
+    Network.set_faults(fake_net.no_faults)
+    scene(start_service())
   })
 }
 

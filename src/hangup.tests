@@ -1,30 +1,11 @@
 // Scenes in which the service gets SIGHUP. test/darkroom.py closes a real terminal.
-import fake_net { Network }
 import json
-import sim
-import server/scenarios {
-  HostProcess, Peers, anonymous, becomes_true, checkpoint, peer_address, start_command, wait,
+import server/scenarios { HostProcess, Peers, anonymous, checkpoint, wait }
+import ./darkroom {
+  FakeRelay, add_plan, add_print, post_run, record_of, start_service, with_service,
 }
-import ./darkroom { FakeRelay, add_plan, add_print, post_run, record_of }
-import ./main
 
 with scenarios, Peers = FakeRelay {}
-
-// Starts the service as a command, so that a scene can send it any signal.
-fn start_service() -> HostProcess {
-  service = start_command("")
-  expect becomes_true(5s, () => service.stdout().starts_with("ready"))
-  service
-}
-
-fn with_service(scene: fn(HostProcess)) {
-  settings = ["RELAY_URL={peer_address("relay")}", "PORT={scenarios.port}"]
-  scenarios.run(main.main, autostart: false, settings: settings, () => {
-    sim.set_max_delay(0ms)
-    Network.set_faults(fake_net.no_faults)
-    scene(start_service())
-  })
-}
 
 // Its steps last 1200 and 2400 ms. With the pause, the second starts at 1500 ms.
 const sky_print = `{"base_ms":1200,"offsets":[{"region":"sky","stops":"+1"}]}`
