@@ -1,5 +1,7 @@
 // Scenes in which the service ends before it has finished starting.
-import server/scenarios { HostProcess, Peers, listen_at, set_disk_fault, start_command, wait }
+import server/scenarios {
+  HostProcess, Peers, listen_at, set_disk_fault, start_command, wait, write_file,
+}
 import ./darkroom { FakeRelay, start_print, with_service }
 
 with scenarios, Peers = FakeRelay {}
@@ -31,5 +33,67 @@ test "after a crash, the lamp is put out even if SIGTERM comes while the data is
     restarted.signal(:term)
     expect restarted.wait_for_exit(10s) is not none
     expect Peers.lit_at is none
+  })
+}
+
+type Obstacle = nothing | taken_port | damaged_data
+type Shutdown = sigterm | ctrl_c
+
+// A time since the service was started, to well after it listens on a slow disk.
+type StartMs = Int where 1 <= it <= 400
+
+// Starts the service, and shuts it down after this long, unless it has ended by itself.
+fn start_and_end(shutdown: Shutdown, shutdown_ms: StartMs) {
+  set_disk_fault(:slow(20ms), optional: true)
+  started = start_command("")
+  wait(Duration.from_ms(shutdown_ms))
+  if started.exit_code() is none {
+    started.signal(if shutdown is :sigterm { :term } else { :int })
+  }
+
+  expect started.wait_for_exit(10s) is not none
+}
+
+test "however and whenever a start after a crash ends, the lamp is off" (
+  obstacle: Obstacle,
+  shutdown: Shutdown,
+  shutdown_ms: StartMs,
+) {
+  with_service(service => {
+    crash_with_the_lamp_on(service)
+    match obstacle {
+      :nothing => {}
+      :taken_port => listen_at("another program", scenarios.port)
+      :damaged_data => write_file("data/state.1", "This is not a journal. ".repeat(3))
+    }
+
+    start_and_end(shutdown, shutdown_ms)
+    expect Peers.lit_at is none
+  })
+}
+
+test "whenever a start is terminated, a lamp that was lit by hand is put out" (
+  shutdown: Shutdown,
+  shutdown_ms: StartMs,
+) {
+  with_service(service => {
+    service.signal(:term)
+    expect service.wait_for_exit(10s) == 0
+    Peers.lit_at = Moment.epoch()
+    start_and_end(shutdown, shutdown_ms)
+    expect Peers.lit_at is none
+  })
+}
+
+test "whenever a second copy of the service ends, the first one's lamp is left alone" (
+  shutdown: Shutdown,
+  shutdown_ms: StartMs,
+) {
+  with_service(_ => {
+    _ = start_print()
+    wait(100ms)
+    start_and_end(shutdown, shutdown_ms)
+    wait(15s)
+    expect Peers.burns_ms == [2000, 2520, 1000]
   })
 }
