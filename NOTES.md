@@ -46,5 +46,7 @@
 - At shutdown "off" is sent even between runs. If the relay doesn't answer, the service gives up on
   it within 10 s. It exits with 1 if it leaves the lamp in doubt, or can't save that a run ended.
 - If the data can't be opened, "off" is sent once, unless another copy of the service has the data.
+  After a crash it's also sent if the service can't listen. A start with an invalid setting sends
+  nothing, since it ends before it can tell whether another copy is using the lamp.
 - A step only starts once that's been saved, and so does a stop. So on a failed disk a stop is
   refused, though the step still ends on time, or at SIGTERM, and is logged.

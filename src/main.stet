@@ -42,7 +42,16 @@ fn main() -> u8 {
   // Losing the terminal mustn't end the service. This returns at once, and from then on SIGHUP is
   // only counted. Unlike `sockets.ignore_signals`, that lasts through the exit itself.
   _ = Reload.wait(-1)
-  with Log = logging.JsonLogger.new(), Http = client.new_pool() { serve() }
+  with Log = logging.JsonLogger.new(), Http = client.new_pool() {
+    tasks.cancel_when(serve, catch_shutdown)
+  }
+}
+
+// SIGTERM and Ctrl-C end the process on the spot until some task waits for them, and the server
+// only does that once it listens. This keeps an earlier one for it, and never returns by itself.
+fn catch_shutdown() {
+  _ = Signal.wait_for_term()
+  _ = tasks.sleep(forever)
 }
 
 // Serves until the termination signal, and returns the exit code.
@@ -63,6 +72,9 @@ fn serve() -> u8 {
   }
 
   with saved_state.Store = take opened {
+    // The timer recovers in full, but it never starts if the server can't listen.
+    if recovery.is_needed() { _ = enlarger.turn_off() }
+
     with recovery.Startup = recovery.opening() {
       http.serve(
         host,
