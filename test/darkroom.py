@@ -13,11 +13,15 @@ import time
 import urllib.request
 
 switches = []  # (is_on, when the relay switched)
+delay_for = {True: 0, False: 0}  # The seconds that the relay takes to switch on, and off.
+has_command = threading.Event()
 
 
 class Relay(http.server.BaseHTTPRequestHandler):
     def do_PUT(self):
         is_on = json.loads(self.rfile.read(int(self.headers["content-length"])))["on"]
+        has_command.set()
+        time.sleep(delay_for[is_on])
         switches.append((is_on, time.monotonic()))
         self.send_response(204)
         self.end_headers()
@@ -44,7 +48,8 @@ def launch(stdout, stderr):
     """Starts the service in a session of its own. If it prints to a terminal, that's the session's."""
 
     def prepare():
-        signal.signal(signal.SIGHUP, signal.SIG_DFL)  # This script may have been started by nohup.
+        signal.signal(signal.SIGHUP, signal.SIG_DFL)  # This script may have been started by nohup,
+        signal.signal(signal.SIGINT, signal.SIG_DFL)  # or with &.
         if os.isatty(1):
             fcntl.ioctl(1, termios.TIOCSCTTY, 0)
 
@@ -142,6 +147,40 @@ def test_sigterm_during_an_exposure(hangs_up):
     assert saved["steps"][0]["burned_ms"] == logged["burned_ms"], saved
 
 
+def cut_a_step_short(slow_command, send_signals):
+    """Sends signals while the relay is slow to switch on, or off. It has to be a clean shutdown."""
+    global service
+    switches.clear()
+    has_command.clear()
+    delay_for[slow_command] = 0.6
+    run = call("/runs", {"plan": call("/prints", {"base_ms": 600_000})["id"]})
+    wait_until(has_command.is_set)
+    send_signals()
+    exit_code = service.wait(20)
+    wait_until(lambda: switches)
+    delay_for[slow_command] = 0
+    assert not switches[-1][0], "the lamp was left on"
+    assert exit_code == 0, exit_code
+
+    lines = [json.loads(line) for line in open("log")]
+    [logged] = [line for line in lines if line["msg"] == "exposure" and line["run"] == run["id"]]
+    check_against_relay(logged, 0)
+
+    service = start_service()
+    saved = call("/runs/" + run["id"])
+    assert saved["status"] == "terminated", saved
+    assert saved["steps"][0]["burned_ms"] == logged["burned_ms"], saved
+
+
+def test_a_second_ctrl_c():
+    def press_it_twice():
+        service.send_signal(signal.SIGINT)
+        time.sleep(0.3)
+        service.send_signal(signal.SIGINT)
+
+    cut_a_step_short(slow_command=True, send_signals=press_it_twice)
+
+
 def test_losing_the_log(open_ends):
     """The log goes to a terminal or a pipe, whose other end is closed during a step."""
     global service
@@ -218,6 +257,7 @@ try:
     test_the_largest_plans()
     test_the_longest_run()
     test_sigterm_during_an_exposure(hangs_up=False)
+    test_a_second_ctrl_c()
     test_losing_the_log(os.pipe)
     test_losing_the_log(pty.openpty)
     test_sigterm_during_an_exposure(hangs_up=True)
