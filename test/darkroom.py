@@ -2,6 +2,7 @@
 """Runs the built program against a relay on a real socket, with real time, signals and terminals."""
 import fcntl
 import http.server
+import itertools
 import json
 import os
 import pty
@@ -181,6 +182,17 @@ def test_a_second_ctrl_c():
     cut_a_step_short(slow_command=True, send_signals=press_it_twice)
 
 
+def test_signals_all_through_a_shutdown(first, slow_command):
+    """Whatever began it, no later request to stop may change how it ends."""
+    later = itertools.cycle([signal.SIGINT, signal.SIGTERM, signal.SIGHUP])
+
+    def send_until_it_exits():
+        service.send_signal(first)
+        wait_until(lambda: service.send_signal(next(later)) or service.poll() is not None, interval=0)
+
+    cut_a_step_short(slow_command, send_until_it_exits)
+
+
 def test_losing_the_log(open_ends):
     """The log goes to a terminal or a pipe, whose other end is closed during a step."""
     global service
@@ -257,6 +269,8 @@ try:
     test_the_largest_plans()
     test_the_longest_run()
     test_sigterm_during_an_exposure(hangs_up=False)
+    for first, slow_command in itertools.product([signal.SIGTERM, signal.SIGINT], [True, False]):
+        test_signals_all_through_a_shutdown(first, slow_command)
     test_a_second_ctrl_c()
     test_losing_the_log(os.pipe)
     test_losing_the_log(pty.openpty)
