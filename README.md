@@ -46,9 +46,11 @@ The log has the same numbers:
     {"time":"…","level":"warn","msg":"exposure","run":"…","name":"sky","status":"cut_short","step":2,"planned_ms":20000,"burned_ms":4321,"margin_ms":2}
 
 ## Ending it
-Press Ctrl-C, or send SIGTERM. **The service outlives its terminal,** so closing that doesn't end it
-or stop a run, and nor does SIGHUP. To end it then, find the process that has its port and send that
-SIGTERM:
+Press Ctrl-C, or send SIGTERM. Doing so again doesn't hurry it, since it may still be waiting for the
+relay.
+
+**The service outlives its terminal,** so closing that doesn't end it or stop a run, and nor does
+SIGHUP. To end it then, find the process that has its port and send that SIGTERM:
 
     kill $(lsof -t -i TCP:8080 -s TCP:LISTEN)
 

@@ -6,6 +6,7 @@ import error
 import io
 import logging
 import settings
+import sockets { Signals }
 import system
 import tasks
 import server/auth
@@ -42,6 +43,10 @@ fn main() -> u8 {
   // Losing the terminal mustn't end the service. This returns at once, and from then on SIGHUP is
   // only counted. Unlike `sockets.ignore_signals`, that lasts through the exit itself.
   _ = Reload.wait(-1)
+
+  // A second Ctrl-C would kill the process before the lamp is off, unless a queue catches it. The
+  // server still sees the first. This one is never released, so it also lasts through the exit.
+  _ = Signals.open_queue([:int])
   with Log = logging.JsonLogger.new(), Http = client.new_pool() {
     tasks.cancel_when(serve, catch_shutdown)
   }
