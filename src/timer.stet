@@ -1,4 +1,5 @@
 // The one task that drives the enlarger. It carries out each run that the routes have saved.
+import error
 import logging
 import tasks
 import server/http
@@ -17,10 +18,23 @@ pub fn drive(enlarger: Relay) {
   // Once no more runs can start, "off" is sent.
   claim after carry_out_runs(_) returned _ { Relay.turn_off called }
 
-  http.finish_before_shutdown(() => {
-    tasks.cancel_when(() => carry_out_runs(enlarger), () => { _ = Signal.wait_for_term() })
+  has_ended_its_runs = http.finish_before_shutdown(() => {
+    has_ended =
+      tasks.cancel_when(() => carry_out_runs(enlarger), () => { _ = Signal.wait_for_term() })
+
     switch_off_for_exit(enlarger)
+    has_ended
   })
+
+  if has_ended_its_runs { end_late_run() }
+}
+
+// A request that was under way at the signal may yet save a run, which would look like a crashed
+// one if it were left.
+fn end_late_run() {
+  _ = tasks.sleep(forever)  // The server cancels this once its requests have drained.
+  (id, _) = database.state().current_run() else return
+  end_run(id, cut_short_status()) catch e { log_unsaved(e) }
 }
 
 // This is sent even between runs, since someone may have lit the lamp by hand to focus.
@@ -28,19 +42,23 @@ fn switch_off_for_exit(enlarger: Relay) {
   if enlarger.turn_off() is :unconfirmed { _ = recovery.try_to_save_doubt(true) }
 }
 
-fn carry_out_runs(enlarger: Relay) {
+// Goes on until this task is canceled. Returns false if a run that had begun may still be unended.
+fn carry_out_runs(enlarger: Relay) -> Bool {
   // A run that a crash left is never resumed, since its paper may be gone.
-  if recovery.is_needed_at_start() and not recovery.make_lamp_safe(enlarger) { return }
+  if recovery.is_needed_at_start() and not recovery.make_lamp_safe(enlarger) { return false }
 
   loop {
     goes_on = carry_out_next_run(enlarger) catch e {
-      logging.error("a run couldn't be saved", [("why", "{e}")])
-      recovery.make_lamp_safe(enlarger)
+      log_unsaved(e)
+      if recovery.make_lamp_safe(enlarger) { continue }
+      return false
     }
 
-    if not goes_on { return }
+    if not goes_on { return true }
   }
 }
+
+fn log_unsaved(why: error.Error) { logging.error("a run couldn't be saved", [("why", "{why}")]) }
 
 // Returns false if this task was canceled, and has nothing left to do.
 fn carry_out_next_run(enlarger: Relay) -> Bool {
@@ -58,12 +76,16 @@ fn carry_out_next_run(enlarger: Relay) -> Bool {
   ending = tasks.cancel_when(() => expose_steps(enlarger, id, current), wait_for_stop)
   status: Status = match ending {
     :completed => :completed
-    :cut_short => if is_stop_wanted(database.state()) { :stopped } else { :terminated }
+    :cut_short => cut_short_status()
     :relay_failed => :relay_failed
   }
 
   end_run(id, status)
   status is not :relay_failed or recovery.make_lamp_safe(enlarger)
+}
+
+fn cut_short_status() -> Status {
+  if is_stop_wanted(database.state()) { :stopped } else { :terminated }
 }
 
 fn is_stop_wanted(state: State) -> Bool {
