@@ -141,6 +141,20 @@ test "if the disk fails during a step, the lamp goes off on time and the log has
   })
 }
 
+test "if the disk is full just as a step ends, its light is recorded once there's room" {
+  with_exact_times(() => {
+    id = start_print()
+    wait(1s)
+    set_disk_fault(:full)
+    wait(3s)
+    set_disk_fault(:ok)
+    wait(10s)
+    expect Peers.burns_ms == [2000]
+    expect statuses(id) == ["interrupted", "completed", "not_started", "not_started"]
+    expect record_of(id).int_at("steps.0.burned_ms") == 2000
+  })
+}
+
 test "if the disk fails in a pause, the next step doesn't start" {
   with_exact_times(() => {
     _ = start_print()
