@@ -1,7 +1,7 @@
 import json
 import server/scenarios {
-  Peers, anonymous, becomes_true, checkpoint, kill, power_loss, run_command, send_sigterm,
-  set_disk_fault, set_peer, start, wait, write_file,
+  DiskFault, Peers, anonymous, becomes_true, checkpoint, kill, power_loss, run_command,
+  send_sigterm, set_disk_fault, set_peer, start, wait, write_file,
 }
 import ./darkroom {
   FakeRelay, add_print, post_run, record_of, start_print, statuses, with_exact_times, with_server,
@@ -152,6 +152,34 @@ test "if the disk is full just as a step ends, its light is recorded once there'
     expect Peers.burns_ms == [2000]
     expect statuses(id) == ["interrupted", "completed", "not_started", "not_started"]
     expect record_of(id).int_at("steps.0.burned_ms") == 2000
+  })
+}
+
+type Outage = full | failing | hanging
+type OutageMs = Int where 1 <= it <= 8000  // The print takes 7.52 s.
+
+test "whenever the disk fails for a while, the record has just the light that the paper got" (
+  outage: Outage,
+  from_ms: OutageMs,
+  length_ms: OutageMs,
+) {
+  with_exact_times(() => {
+    id = start_print()
+    wait(Duration.from_ms(from_ms))
+    fault: DiskFault = match outage {
+      :full => :full
+      :failing => :error
+      :hanging => :slow(6s)
+    }
+
+    set_disk_fault(fault, optional: true)
+    wait(Duration.from_ms(length_ms))
+    set_disk_fault(:ok)
+    wait(70s)
+    shown = json.parse(record_of(id).body)
+    expect shown.at("steps").items().filter_map(step => step.at("burned_ms").opt_int())
+      == Peers.burns_ms
+    expect shown.at("status").text() != "running" and Peers.lit_at is none
   })
 }
 
