@@ -40,9 +40,9 @@
   any number of times. Plans and runs are never deleted.
 - A run is refused, and not queued, while another is under way or the service is shutting down.
 - The relay has 2 s to answer. Any command that it doesn't confirm ends the run.
-- After that, or after a crash during a run, "off" is sent every second and runs are refused with
-  `lamp_in_doubt`. That lasts until the relay confirms an "off" that's sent at least 30 s after any
-  command that could still be on its way. A restart begins the 30 s again.
+- After that, or after a crash or a failed save during a run, "off" is sent every second and runs
+  are refused with `lamp_in_doubt`. That lasts until the relay confirms an "off" that's sent at least
+  30 s after any command that could still be on its way. A restart begins the 30 s again.
 - At shutdown "off" is sent even between runs. If the relay doesn't answer, the service gives up on
   it within 10 s. It exits with 1 if it leaves the lamp in doubt, or can't save that a run ended.
 - If the data can't be opened, "off" is sent once, unless another copy of the service has the data.
@@ -50,3 +50,5 @@
   nothing, since it ends before it can tell whether another copy is using the lamp.
 - A step only starts once that's been saved, and so does a stop. So on a failed disk a stop is
   refused, though the step still ends on time, or at SIGTERM, and is logged.
+- If a step's light can't be saved, the run ends as `interrupted`. The light is recorded once the disk
+  works again, unless the service has ended by then.

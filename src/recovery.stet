@@ -1,6 +1,7 @@
 // Getting back to a dark lamp after a crash, or after a command that the relay didn't confirm.
 import logging
 import tasks
+import ./lamp { Exposure }
 import ./relay { Relay, max_command_delay }
 import ./state { database, save_progress }
 
@@ -26,13 +27,15 @@ pub fn is_needed_at_start() -> Bool { not Startup.take_clean_start() and is_need
 // Sends "off" every second, until the relay has confirmed one that no stray command can follow. No
 // run can start meanwhile, since a late "on" would fog its paper and a late "off" would cut a step
 // short unnoticed. Returns false if this task is canceled first.
-pub fn make_lamp_safe(enlarger: Relay) -> Bool {
+//
+// `unsaved` is the exposure of the step that was under way, if saving it failed.
+pub fn make_lamp_safe(enlarger: Relay, unsaved: Exposure? = none) -> Bool {
   // The doubt only ends on an "off" that the relay confirmed.
-  claim before try_to_save_doubt(is_in_doubt) {
+  claim before try_to_save_doubt(is_in_doubt, _) {
     is_in_doubt or last Relay.turn_off(_) returned :confirmed
   }
 
-  claim if result { last try_to_save_doubt(false) returned true }
+  claim if result { last try_to_save_doubt(false, _) returned true }
 
   logging.warn("the lamp may be on, so it's being switched off")
   var quiet_from = Clock.monotonic() + max_command_delay
@@ -42,7 +45,7 @@ pub fn make_lamp_safe(enlarger: Relay) -> Bool {
     if answer is :unconfirmed { quiet_from = Clock.monotonic() + max_command_delay }
 
     is_safe = is_quiet and answer is :confirmed
-    if try_to_save_doubt(not is_safe) and is_safe {
+    if try_to_save_doubt(not is_safe, unsaved) and is_safe {
       logging.info("the lamp is off, and runs can start again")
       return true
     }
@@ -55,16 +58,19 @@ pub fn make_lamp_safe(enlarger: Relay) -> Bool {
 
 // Saves whether the lamp is in doubt, and ends any run that was left under way. Returns false if
 // that fails, since a bad disk mustn't stop the lamp from being switched off.
-pub fn try_to_save_doubt(is_in_doubt: Bool) -> Bool {
+pub fn try_to_save_doubt(is_in_doubt: Bool, unsaved: Exposure? = none) -> Bool {
   if is_saved(is_in_doubt) { return true }
 
   // The run is looked up inside the change, since an earlier save that failed may yet have ended
-  // it.
+  // it, or recorded its exposure.
   abandoned = save_progress(state => {
     state.is_lamp_in_doubt = is_in_doubt
     current = state.current_run()
     if current is some((id, _)) {
-      state.edit_run(id, row => { row.status = :interrupted })
+      state.edit_run(id, row => {
+        if row.is_lit and unsaved is some(exposure) { row.record(exposure) }
+        row.status = :interrupted
+      })
     }
 
     current

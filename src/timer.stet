@@ -34,7 +34,7 @@ pub fn drive(enlarger: Relay) {
 fn end_late_run() {
   _ = tasks.sleep(forever)  // The server cancels this once its requests have drained.
   (id, _) = database.state().current_run() else return
-  end_run(id, cut_short_status()) catch e { log_unsaved(e) }
+  end_run(id, cut_short_status()) catch e { log_failed_save(e) }
 }
 
 // This is sent even between runs, since someone may have lit the lamp by hand to focus.
@@ -49,8 +49,16 @@ fn carry_out_runs(enlarger: Relay) -> Bool {
 
   loop {
     goes_on = carry_out_next_run(enlarger) catch e {
-      log_unsaved(e)
-      if recovery.make_lamp_safe(enlarger) { continue }
+      var unsaved: Exposure? = none
+      match e {
+        error.Error(why) => log_failed_save(why)
+        UnsavedExposure(failed) => {
+          log_failed_save(failed.why)
+          unsaved = failed.exposure
+        }
+      }
+
+      if recovery.make_lamp_safe(enlarger, unsaved) { continue }
       return false
     }
 
@@ -58,7 +66,9 @@ fn carry_out_runs(enlarger: Relay) -> Bool {
   }
 }
 
-fn log_unsaved(why: error.Error) { logging.error("a run couldn't be saved", [("why", "{why}")]) }
+fn log_failed_save(why: error.Error) {
+  logging.error("a run couldn't be saved", [("why", "{why}")])
+}
 
 // Returns false if this task was canceled, and has nothing left to do.
 fn carry_out_next_run(enlarger: Relay) -> Bool {
@@ -159,8 +169,13 @@ fn save_begun(id: Str, index: Int) {
   save_progress(state => state.edit_run(id, row => row.begin_step(index)))
 }
 
+// The failure keeps the exposure, so that it can be saved once the disk works again.
+type UnsavedExposure { exposure: Exposure, why: error.Error }
+
 fn save_exposure(id: Str, exposure: Exposure) {
-  save_progress(state => state.edit_run(id, row => row.record(exposure)))
+  save_progress(state => state.edit_run(id, row => row.record(exposure))) catch why {
+    fail UnsavedExposure { exposure, why }
+  }
 }
 
 fn end_run(id: Str, status: Status) {
