@@ -51,6 +51,22 @@ test "a print that can't be planned is refused, and isn't saved" {
   })
 }
 
+// Returns a print with 200 regions, whose names are filled to 100 characters with this one.
+fn largest_print(character: Str) -> Text {
+  offsets = List.filled_by(200, i => {
+    "\{\"region\":\"{i.zero_pad(3)}{character.repeat(97)}\",\"stops\":\"-11/12\"}"
+  })
+
+  "\{\"base_ms\":1000,\"offsets\":[{offsets.join(",")}]}"
+}
+
+test "the largest print is accepted with accents in its names" {
+  with_server(() => {
+    // Python's json module, for one, writes é this way.
+    expect anonymous().post("/prints", largest_print(`\u00e9`)).status() == 201
+  })
+}
+
 test "offsets that are added at the same time all count" {
   with_server(() => {
     id = add_plan("/prints", `{"base_ms":10000}`)
