@@ -2,7 +2,7 @@
 import json
 import tasks
 import server/scenarios { Reply, anonymous, kill, start }
-import ./darkroom { add_plan, with_server }
+import ./darkroom { add_plan, post_run, with_server }
 
 with scenarios
 
@@ -64,6 +64,26 @@ test "the largest print is accepted with accents in its names" {
   with_server(() => {
     // Python's json module, for one, writes é this way.
     expect anonymous().post("/prints", largest_print(`\u00e9`)).status() == 201
+  })
+}
+
+test "the largest print is accepted and can be run, however its names and its JSON are written" {
+  with_server(() => {
+    // These are all the widths that a character can have in UTF-8, and as an escape.
+    (written, meant) = each(
+      ("x", "x"),
+      ("é", "é"),
+      ("空", "空"),
+      ("🌙", "🌙"),
+      (`\"`, `"`),
+      (`\u7a7a`, "空"),
+      (`\ud83c\udf19`, "🌙"),
+    )
+
+    indent = each("", "\n" + " ".repeat(16))
+    body = largest_print(written).replace("\{", "\{{indent}").replace(",", ",{indent}")
+    reply = post_run(add_plan("/prints", body))
+    expect reply.status() == 202 and reply.text_at("steps.200.name") == "199{meant.repeat(97)}"
   })
 }
 
