@@ -9,9 +9,15 @@ import ./plan { Offset, Plan, Refusal, Step, Strip }
 import ./state { State, database }
 import ./timing { ExposureMs }
 
+// A name's 100 characters can take 12 bytes each as JSON's escapes. The rest allows for layout.
+const max_print_body = plan.max_offsets * 2000
+
 pub fn add_routes(edit router: http.Router<()>) {
   router.write("POST /strips", add_strip)
-  router.write("POST /prints", add_print)
+  router.with(http.Options { max_body: max_print_body }, group => {
+    group.write("POST /prints", add_print)
+  })
+
   router.write("POST /plans/:id/offsets", add_offset)
   router.read("GET /plans", list)
   router.read("GET /plans/:id", show)
