@@ -2,8 +2,18 @@
 
 ## Open questions about the spec
 - **Should Ctrl-Z be ignored too?** It suspends the service, and a lamp that's lit stays on until the
-  service is resumed. Rarer signals, such as SIGUSR1, end it as SIGKILL does. Only a hang-up was
-  asked for, so these are as they were.
+  service is resumed. The step is then `completed`, with its true `burned_ms`. Rarer signals, such as
+  SIGUSR1, end it as SIGKILL does, with the lamp on. They could all be ignored, as a hang-up is.
+- **What if a step is shorter than the relay takes to answer?** "Off" waits for the answer to "on", so
+  that it can't overtake it. With answers of 300 ms, patches of 100 to 200 ms all burn for 300 ms and
+  are `completed`, though their `burned_ms` is true. That breaks rules 1 and 3. The run could end with
+  a failure instead.
+- **Should a stop put the lamp out before it's saved?** On a slow disk the lamp burns on for as long
+  as the save takes, and on a failed one the stop is refused. It could act at once, and be saved after.
+- **Can the machine go to sleep during a run?** The service's clock doesn't count sleep, so the lamp
+  would burn on, and `burned_ms` would be too low with no warning. It could use a clock that does.
+- **Can the relay switch itself off after a given time?** Nothing else can put the lamp out while the
+  service is killed, suspended or unable to start. Today's command has no such time.
 
 ## Rules that must always hold
 1. A step lasts my base time multiplied by two to the power of its offset, to the nearest
@@ -31,14 +41,17 @@
 - An offset is text, such as "1", "+1/3" or "-5/6". It has to be a whole number of twelfths of a
   stop, from -30 to 30 stops.
 - Half a millisecond rounds up. A plan is refused if a step would round to 0 ms or last over a day.
-- A strip is refused if its interval doesn't go up, or if two patches would round to the same time,
-  which only happens at 17 ms or less.
+- A strip of several patches is refused if its interval doesn't go up, or if two would round to the
+  same time, which only happens at 17 ms or less.
 - A strip has up to 100 patches, and a print up to 200 offsets. A pause lasts up to an hour.
+- A region's name has up to 100 characters. An offset is refused if it takes its region's time out of
+  range, even if a later one would bring it back.
 - A print's first step is named "base", so no region can be. Regions follow in the order they were
   first named, and their names are compared exactly. One whose offsets add up to 0 keeps its step.
 - A run keeps the steps that it started with, even if its plan gains an offset. A plan can be run
   any number of times. Plans and runs are never deleted.
-- A run is refused, and not queued, while another is under way or the service is shutting down.
+- A run is refused, and not queued, while another is under way or the service is shutting down. One
+  that's accepted just as a shutdown begins is `terminated`, with no light.
 - The relay has 2 s to answer. Any command that it doesn't confirm ends the run.
 - After that, or after a crash or a failed save during a run, "off" is sent every second and runs
   are refused with `lamp_in_doubt`. That lasts until the relay confirms an "off" that's sent at least

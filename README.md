@@ -5,7 +5,8 @@ switches the enlarger's lamp through a networked relay, and records how much lig
 On SIGTERM or Ctrl-C it switches the lamp off, and logs how long the cut-short step burned.
 
 **The lamp burns for each step's whole time, base × 2^offset,** so mask everything but that step's
-region or patch. A burn isn't added on top of the base.
+region or patch. A burn isn't added on top of the base. No step can be shorter than the time that the
+relay takes to answer, so check `burned_ms` if your steps are very short.
 
 ## Running it
 
@@ -60,7 +61,7 @@ too, start it with `2>> timer.log`.
 
 If the service is killed outright or loses power, nothing switches the lamp off until it starts
 again, so run it under a supervisor that restarts it. Don't suspend it with Ctrl-Z during a run,
-since the lamp stays as it is until the service is resumed.
+or let the machine sleep, since the lamp stays as it is until the service is resumed.
 
 ## What's proved
 **Plans**
@@ -73,20 +74,22 @@ since the lamp stays as it is until the service is resumed.
   planner accepts it. Any other strip is checked on every call, and refused if they don't increase.
 
 **The lamp**
-- A run's steps are exposed in order, each for its own time and at most once, and none follows one
-  that didn't complete. The timer only calls a run `completed` if every step was.
+- A run's steps are exposed in order and at most once, each is timed by its own length, and none
+  follows one that didn't complete. The timer only calls a run `completed` if every step was.
 - An exposure sends "on" once and then "off", unless the service crashes in between. Unless it
   reports that the relay failed, the relay confirmed that "off".
 - "Off" isn't sent until the step's time has passed on the service's clock, counting from just before
   "on" was sent, unless "on" failed or the step was cut short. Meanwhile the exposure only sleeps for
-  the time that's left. That the machine wakes it promptly is only tested.
+  the time that's left. That the machine wakes it promptly is only tested. "Off" also waits for the
+  answer to "on", so a slow relay can make a step last longer.
 - The true burn is within `margin_ms` of `burned_ms`, if the relay switched between each command and
   its answer. The clock is read on both sides of those, and the margin is at most 1.5 ms more than the
   average wait for the answers.
-- Each exposure is handed unchanged to the log and then to the store, and a run's steps show the light
-  that's stored for them. Writing the log's line, the row and the JSON is only tested.
-- A lamp in doubt is only declared safe after an "off" that the relay confirmed. The 30 s wait for
-  stray commands is only tested.
+- Each exposure is handed unchanged to the log and then to the store, and a step's view has the light
+  that's stored for it. Writing the log's line and the row, saving it again after a disk failure, and
+  putting the views into a reply are only tested.
+- Recovery only declares a lamp safe after an "off" that the relay confirmed. It's only tested that
+  nothing else ends the doubt, and that recovery waits 30 s for stray commands.
 
 **The stored data.** No route, and nothing that the timer does, can break these rules. The proofs
 rely on the store's library, and the store also checks the rules at every change. Rows that were saved
@@ -111,4 +114,6 @@ before a rule was added aren't checked again.
   date and lost or late commands, and test/darkroom.py runs the built program in real time.
 - It's only tested that hang-ups change nothing. Scenes send any number of them around a SIGTERM or
   Ctrl-C at any point in a run, and test/darkroom.py closes a real terminal and a real pipe.
+- It's only tested that the lamp is off after a start that ends early, that a run which is asked for
+  just at SIGTERM ends cleanly, and that a second Ctrl-C changes nothing.
 - It has only met fake relays. A real lamp's warm-up and afterglow aren't counted.
