@@ -46,20 +46,22 @@ def wait_until(test, interval=0.02):
 
 
 def launch(stdout, stderr):
-    """Starts the service in a session of its own. If it prints to a terminal, that's the session's."""
+    """Starts the service as a shell's job, or if it prints to a terminal, as that session's leader."""
 
     def prepare():
         signal.signal(signal.SIGHUP, signal.SIG_DFL)  # This script may have been started by nohup,
         signal.signal(signal.SIGINT, signal.SIG_DFL)  # or with &.
         if os.isatty(1):
+            os.setsid()
             fcntl.ioctl(1, termios.TIOCSCTTY, 0)
+        else:
+            os.setpgid(0, 0)  # In a session of its own, the kernel would drop Ctrl-Z for it.
 
     return subprocess.Popen(
         [os.environ["PROGRAM"]],
         env={**os.environ, "RELAY_URL": f"http://127.0.0.1:{relay.server_port}"},
         stdout=stdout,
         stderr=stderr,
-        start_new_session=True,
         preexec_fn=prepare,
     )
 
@@ -182,6 +184,30 @@ def test_a_second_ctrl_c():
     cut_a_step_short(slow_command=True, send_signals=press_it_twice)
 
 
+def test_ctrl_z_and_other_signals_during_a_run():
+    def send_them():
+        wait_until(lambda: switches)
+        time.sleep(0.5)
+        service.send_signal(signal.SIGTSTP)
+        wait_until(lambda: len(switches) >= 3)
+        for stray in [signal.SIGUSR1, signal.SIGUSR2, signal.SIGALRM]:
+            service.send_signal(stray)
+
+    plan = call("/prints", {"base_ms": 1200, "offsets": [{"region": "sky", "stops": "+1"}]})
+    run_to_the_end(plan, pause_ms=300, meanwhile=send_them)
+
+
+def test_sigterm_after_ctrl_z():
+    def send_both():
+        wait_until(lambda: switches)
+        time.sleep(0.5)
+        service.send_signal(signal.SIGTSTP)
+        time.sleep(0.3)
+        service.terminate()
+
+    cut_a_step_short(slow_command=False, send_signals=send_both)
+
+
 def test_signals_all_through_a_shutdown(first, slow_command):
     """Whatever began it, no later request to stop may change how it ends."""
     later = itertools.cycle([signal.SIGINT, signal.SIGTERM, signal.SIGHUP])
@@ -272,6 +298,8 @@ try:
     for first, slow_command in itertools.product([signal.SIGTERM, signal.SIGINT], [True, False]):
         test_signals_all_through_a_shutdown(first, slow_command)
     test_a_second_ctrl_c()
+    test_ctrl_z_and_other_signals_during_a_run()
+    test_sigterm_after_ctrl_z()
     test_losing_the_log(os.pipe)
     test_losing_the_log(pty.openpty)
     test_sigterm_during_an_exposure(hangs_up=True)

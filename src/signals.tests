@@ -1,4 +1,5 @@
-// Scenes in which the service gets SIGHUP. test/darkroom.py closes a real terminal.
+// Scenes in which the service gets signals that mustn't disturb it. Ctrl-Z suspends nothing in a
+// scene, so test/darkroom.py sends a real one, and it also closes a real terminal.
 import json
 import server/scenarios { HostProcess, Peers, anonymous, checkpoint, wait }
 import ./darkroom {
@@ -67,6 +68,24 @@ test "SIGTERM cuts a step short as usual, with a hang-up before it or just after
     expect record_of(id).text_at("status") == "terminated"
     expect_step(service, id, 0, "cut_short", 2000)
     expect post_run(add_print()).status() == 202
+  })
+}
+
+test "Ctrl-Z, SIGUSR1, SIGUSR2 and SIGALRM don't disturb a run" {
+  with_service(service => {
+    (id, began) = start_run(sky_print)
+    wait_until(began + 500ms)
+    service.signal(:tstp)
+    wait_until(began + 2s)
+    service.signal(:usr1)
+    service.signal(:usr2)
+    service.signal(:alrm)
+
+    wait(5s)
+    expect Peers.lit_at is none and Peers.burns_ms == [1200, 2400]
+    expect record_of(id).text_at("status") == "completed" and not record_of(id).contains("mistimed")
+    for index, ms in Peers.burns_ms { expect_step(service, id, index, "completed", ms) }
+    expect anonymous().get("/healthz").status() == 200
   })
 }
 
