@@ -1,6 +1,7 @@
 // Scenes in which the service gets signals that mustn't disturb it. Ctrl-Z suspends nothing in a
 // scene, so test/darkroom.py sends a real one, and it also closes a real terminal.
 import json
+import unix { SignalKind }
 import server/scenarios { HostProcess, Peers, anonymous, checkpoint, wait }
 import ./darkroom {
   FakeRelay, add_plan, add_print, post_run, record_of, start_service, with_service,
@@ -97,26 +98,27 @@ type Shutdown = sigterm | ctrl_c
 // When each step of `sky_print` starts and ends. Two saves make the pause 4 ms longer.
 const sky_steps: List<(Int, Int)> = [(0, 1200), (1504, 3904)]
 
-test "wherever hang-ups fall, only the plan and a shutdown decide the light" (
-  early_count: u8,
-  hang_ups: [SignalMs],
+// Sends some signals before a run, and others at their times in it or in the shutdown that ends it.
+fn expect_no_effect(
+  early: [SignalKind],
+  timed: [(SignalMs, SignalKind)],
   shutdown: Shutdown,
   shutdown_ms: SignalMs,
 ) {
   with_service(service => {
-    for _ in 0..early_count { service.signal(:hup) }
+    for kind in early { service.signal(kind) }
     (id, began) = start_run(sky_print)
-    for ms in hang_ups.filter(ms => ms <= shutdown_ms).sorted() {
+    for (ms, kind) in timed.filter(((ms, _)) => ms <= shutdown_ms).sorted_by(((ms, _)) => ms) {
       wait_until(began + Duration.from_ms(ms))
-      service.signal(:hup)
+      service.signal(kind)
     }
 
     wait_until(began + Duration.from_ms(shutdown_ms))
     service.signal(if shutdown is :sigterm { :term } else { :int })
 
     // A shutdown only takes a few milliseconds, so the later ones come one in each.
-    for _ in hang_ups.filter(ms => ms > shutdown_ms) {
-      service.signal(:hup)
+    for (_, kind) in timed.filter(((ms, _)) => ms > shutdown_ms) {
+      service.signal(kind)
       wait(1ms)
     }
 
@@ -134,4 +136,32 @@ test "wherever hang-ups fall, only the plan and a shutdown decide the light" (
 
     expect post_run(add_print()).status() == 202
   })
+}
+
+test "wherever hang-ups fall, only the plan and a shutdown decide the light" (
+  early_count: u8,
+  hang_ups: [SignalMs],
+  shutdown: Shutdown,
+  shutdown_ms: SignalMs,
+) {
+  early = List.filled(early_count, SignalKind.hup)
+  expect_no_effect(early, hang_ups.map(ms => (ms, SignalKind.hup)), shutdown, shutdown_ms)
+}
+
+table Stray | kind: SignalKind {
+  hang_up   | :hup
+  ctrl_z    | :tstp
+  usr1      | :usr1
+  usr2      | :usr2
+  alarm     | :alrm
+}
+
+test "wherever any mix of stray signals falls, only the plan and a shutdown decide the light" (
+  early: [Stray],
+  timed: [(SignalMs, Stray)],
+  shutdown: Shutdown,
+  shutdown_ms: SignalMs,
+) {
+  timed_kinds = timed.map(((ms, stray)) => (ms, stray.kind))
+  expect_no_effect(early.map(stray => stray.kind), timed_kinds, shutdown, shutdown_ms)
 }

@@ -16,6 +16,7 @@ import urllib.request
 switches = []  # (is_on, when the relay switched)
 delay_for = {True: 0, False: 0}  # The seconds that the relay takes to switch on, and off.
 has_command = threading.Event()
+strays = [signal.SIGHUP, signal.SIGTSTP, signal.SIGUSR1, signal.SIGUSR2, signal.SIGALRM]
 
 
 class Relay(http.server.BaseHTTPRequestHandler):
@@ -49,8 +50,8 @@ def launch(stdout, stderr):
     """Starts the service as a shell's job, or if it prints to a terminal, as that session's leader."""
 
     def prepare():
-        signal.signal(signal.SIGHUP, signal.SIG_DFL)  # This script may have been started by nohup,
-        signal.signal(signal.SIGINT, signal.SIG_DFL)  # or with &.
+        for kind in [signal.SIGINT, *strays]:  # This script may have been started by nohup, or with &.
+            signal.signal(kind, signal.SIG_DFL)
         if os.isatty(1):
             os.setsid()
             fcntl.ioctl(1, termios.TIOCSCTTY, 0)
@@ -197,6 +198,21 @@ def test_ctrl_z_and_other_signals_during_a_run():
     run_to_the_end(plan, pause_ms=300, meanwhile=send_them)
 
 
+def test_stray_signals_all_through_a_run():
+    """They come before it, in its steps and in its pauses, and more than any queue would hold."""
+
+    def send_some():
+        for stray in strays:
+            service.send_signal(stray)
+
+    def send_until_it_ends():
+        wait_until(lambda: send_some() or len(switches) == 6, interval=0.0001)
+
+    send_some()
+    plan = call("/strips", {"base_ms": 400, "interval": "1/3", "patches": 3})
+    run_to_the_end(plan, pause_ms=200, meanwhile=send_until_it_ends)
+
+
 def test_sigterm_after_ctrl_z():
     def send_both():
         wait_until(lambda: switches)
@@ -209,8 +225,8 @@ def test_sigterm_after_ctrl_z():
 
 
 def test_signals_all_through_a_shutdown(first, slow_command):
-    """Whatever began it, no later request to stop may change how it ends."""
-    later = itertools.cycle([signal.SIGINT, signal.SIGTERM, signal.SIGHUP])
+    """Whatever began it, no later signal may change how it ends."""
+    later = itertools.cycle([signal.SIGINT, signal.SIGTERM, *strays])
 
     def send_until_it_exits():
         service.send_signal(first)
@@ -299,6 +315,7 @@ try:
         test_signals_all_through_a_shutdown(first, slow_command)
     test_a_second_ctrl_c()
     test_ctrl_z_and_other_signals_during_a_run()
+    test_stray_signals_all_through_a_run()
     test_sigterm_after_ctrl_z()
     test_losing_the_log(os.pipe)
     test_losing_the_log(pty.openpty)
