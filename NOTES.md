@@ -1,9 +1,6 @@
 # Notes
 
 ## Open questions about the spec
-- **Should Ctrl-Z be ignored too?** It suspends the service, and a lamp that's lit stays on until the
-  service is resumed. The step is then `completed`, with its true `burned_ms`. Rarer signals, such as
-  SIGUSR1, end it as SIGKILL does, with the lamp on. They could all be ignored, as a hang-up is.
 - **What if a step is shorter than the relay takes to answer?** "Off" waits for the answer to "on", so
   that it can't overtake it. With answers of 300 ms, patches of 100 to 200 ms all burn for 300 ms and
   are `completed`, though their `burned_ms` is true. That breaks rules 1 and 3. The run could end with
@@ -36,6 +33,8 @@
     plan's steps always match its offsets.
 11. A run's steps are the ones that its plan had when it started, and it never has more exposures
     than steps.
+12. Ctrl-Z, SIGUSR1, SIGUSR2 and SIGALRM never leave the lamp on, or change the light that my paper
+    gets. They don't suspend or end the service, or change what SIGTERM and Ctrl-C do.
 
 ## Other rules that a user would notice
 - An offset is text, such as "1", "+1/3" or "-5/6". It has to be a whole number of twelfths of a

@@ -59,9 +59,15 @@ A log that went to the terminal is lost from then on, but every exposure is stil
 long a cut-short step burned, start the service again and read `GET /runs?limit=1`. To keep the log
 too, start it with `2>> timer.log`.
 
-If the service is killed outright or loses power, nothing switches the lamp off until it starts
-again, so run it under a supervisor that restarts it. Don't suspend it with Ctrl-Z during a run,
-or let the machine sleep, since the lamp stays as it is until the service is resumed.
+Ctrl-Z, SIGUSR1, SIGUSR2 and SIGALRM do nothing.
+
+## What can still leave the lamp on
+- **Killing the service.** That's SIGKILL, a crash, a power cut, or a rarer signal that ends a
+  program, such as SIGABRT, SIGXCPU or SIGPWR. Nothing switches the lamp off until the service starts
+  again, so run it under a supervisor that restarts it.
+- **Freezing it.** That's SIGSTOP, SIGTTIN, SIGTTOU (which a background job gets if it logs to a
+  terminal under `stty tostop`), a debugger, or a machine that sleeps. The lamp stays as it is until
+  the service is resumed.
 
 ## What's proved
 **Plans**
@@ -112,8 +118,9 @@ before a rule was added aren't checked again.
   last as long as they should, that SIGTERM and a stop cut a step short, and that the log and the
   record match what the relay did. A simulation adds crashes, power cuts, disk faults, jumps of the
   date and lost or late commands, and test/darkroom.py runs the built program in real time.
-- It's only tested that hang-ups change nothing. Scenes send any number of them around a SIGTERM or
-  Ctrl-C at any point in a run, and test/darkroom.py closes a real terminal and a real pipe.
+- It's only tested that hang-ups, Ctrl-Z, SIGUSR1, SIGUSR2 and SIGALRM change nothing. Scenes send any
+  mix of them around a SIGTERM or Ctrl-C at any point in a run. test/darkroom.py sends real ones, which
+  is the only test that Ctrl-Z suspends nothing, and closes a real terminal and a real pipe.
 - It's only tested that the lamp is off after a start that ends early, that a run which is asked for
   just at SIGTERM ends cleanly, and that a second Ctrl-C changes nothing.
 - It has only met fake relays. A real lamp's warm-up and afterglow aren't counted.

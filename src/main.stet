@@ -44,9 +44,10 @@ fn main() -> u8 {
   // only counted. Unlike `sockets.ignore_signals`, that lasts through the exit itself.
   _ = Reload.wait(-1)
 
-  // A second Ctrl-C would kill the process before the lamp is off, unless a queue catches it. The
-  // server still sees the first. This one is never released, so it also lasts through the exit.
-  _ = Signals.open_queue([:int])
+  // Unless a queue catches them, Ctrl-Z would suspend the process with the lamp on, and a second
+  // Ctrl-C or one of the others would kill it. The server still sees the first Ctrl-C. This queue
+  // is never read or released, so it also lasts through the exit.
+  _ = Signals.open_queue([:int, :tstp, :usr1, :usr2, :alrm])
   with Log = logging.JsonLogger.new(), Http = client.new_pool() {
     tasks.cancel_when(serve, catch_shutdown)
   }
