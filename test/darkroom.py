@@ -6,6 +6,7 @@ import itertools
 import json
 import os
 import pty
+import resource
 import signal
 import subprocess
 import termios
@@ -303,6 +304,26 @@ def test_a_stalled_reader_of_the_ready_line():
     service = start_service()
 
 
+def test_a_stop_on_a_disk_that_takes_no_writes():
+    """No run can start for 30 s after this."""
+    switches.clear()
+    plan = call("/prints", {"base_ms": 600_000, "offsets": [{"region": "sky", "stops": "0"}]})
+    path = "/runs/" + call("/runs", {"plan": plan["id"], "pause_ms": 0})["id"]
+    wait_until(lambda: switches)
+    usual = resource.prlimit(service.pid, resource.RLIMIT_FSIZE)
+    resource.prlimit(service.pid, resource.RLIMIT_FSIZE, (0, usual[1]))
+    time.sleep(0.3)
+    call(path + "/stop", {})
+    wait_until(lambda: len(switches) >= 3)  # The second "off" follows the save that failed.
+
+    resource.prlimit(service.pid, resource.RLIMIT_FSIZE, usual)
+    wait_until(lambda: call(path)["status"] == "interrupted")
+    base, sky = call(path)["steps"]
+    assert base["status"] == "cut_short" and sky["status"] == "not_started", (base, sky)
+    check_against_relay(base, 0)
+    assert sum(is_on for is_on, _ in switches) == 1, switches
+
+
 relay = http.server.ThreadingHTTPServer(("127.0.0.1", 0), Relay)
 threading.Thread(target=relay.serve_forever, daemon=True).start()
 service = start_service()
@@ -324,6 +345,7 @@ try:
     test_losing_the_log_before_it_listens(pty.openpty)
     for _ in range(5):  # One try can miss those 10 ms.
         test_a_stalled_reader_of_the_ready_line()
+    test_a_stop_on_a_disk_that_takes_no_writes()
 finally:
     service.kill()
     service.wait()
