@@ -5,8 +5,10 @@
   that it can't overtake it. With answers of 300 ms, patches of 100 to 200 ms all burn for 300 ms and
   are `completed`, though their `burned_ms` is true. That breaks rules 1 and 3. The run could end with
   a failure instead.
-- **Should a stop put the lamp out before it's saved?** On a slow disk the lamp burns on for as long
-  as the save takes, and on a failed one the stop is refused. It could act at once, and be saved after.
+- **Should saving a plan be refused while the lamp is lit?** A slow or failed sync holds nothing up.
+  But a disk that hangs in the write itself, as a dead network mount does, freezes the whole service if
+  a plan is saved just then. A stop and the step's end then wait for it, against rules 1 and 13.
+  Refusing would avoid that, but no plan could be made during a step.
 - **Can the machine go to sleep during a run?** The service's clock doesn't count sleep, so the lamp
   would burn on, and `burned_ms` would be too low with no warning. It could use a clock that does.
 - **Can the relay switch itself off after a given time?** Nothing else can put the lamp out while the
@@ -35,6 +37,8 @@
     than steps.
 12. Ctrl-Z, SIGUSR1, SIGUSR2 and SIGALRM never leave the lamp on, or change the light that my paper
     gets. They don't suspend or end the service, or change what SIGTERM and Ctrl-C do.
+13. My stop puts the lamp out at once, whatever the disk is doing, and no later step starts. It only
+    ever stops the run that I named.
 
 ## Other rules that a user would notice
 - An offset is text, such as "1", "+1/3" or "-5/6". It has to be a whole number of twelfths of a
@@ -60,7 +64,10 @@
 - If the data can't be opened, "off" is sent once, unless another copy of the service has the data.
   After a crash it's also sent if the service can't listen. A start with an invalid setting sends
   nothing, since it ends before it can tell whether another copy is using the lamp.
-- A step only starts once that's been saved, and so does a stop. So on a failed disk a stop is
-  refused, though the step still ends on time, or at SIGTERM, and is logged.
+- A step only starts once that's been saved.
+- A stop gets 202 if the run's record still says `running`, and the record may take longer to change.
+  One that comes after the last step's light leaves the run `completed`.
+- A stop that has an `idempotency-key` acts as soon as any other, even if the key was used before. Its
+  reply waits up to 4 s for the run to end, and then for the key to be saved.
 - If a step's light can't be saved, the run ends as `interrupted`. The light is recorded once the disk
   works again, unless the service has ended by then.

@@ -34,7 +34,7 @@ reach it can light the lamp.
 | `POST /strips`, `POST /prints` | Saves a plan. `first` is 0 and `offsets` is empty unless you give them |
 | `POST /plans/:id/offsets` | Adds a burn or a dodge to a print. A region's offsets add up to one step |
 | `POST /runs` | Starts exposing a plan, with `pause_ms` (5000) of dark between its steps |
-| `POST /runs/:id/stop` | Cuts a run short |
+| `POST /runs/:id/stop` | Cuts a run short at once, even if nothing can be saved |
 | `GET /plans/:id`, `GET /runs/:id` | Shows one |
 | `GET /plans`, `GET /runs` | Lists them, newest first. Pass `limit`, and a page's `next` as `from` |
 | `GET /healthz` | Says whether the service is up |
@@ -67,7 +67,8 @@ Ctrl-Z, SIGUSR1, SIGUSR2 and SIGALRM do nothing.
   again, so run it under a supervisor that restarts it.
 - **Freezing it.** That's SIGSTOP, SIGTTIN, SIGTTOU (which a background job gets if it logs to a
   terminal under `stty tostop`), a debugger, or a machine that sleeps. The lamp stays as it is until
-  the service is resumed.
+  the service is resumed. A disk that hangs in a write, as a dead network mount does, also freezes it
+  if you save a plan in mid-step. Even a stop has to wait for that, so keep the data on a local disk.
 
 ## What's proved
 **Plans**
@@ -118,6 +119,8 @@ before a rule was added aren't checked again.
   last as long as they should, that SIGTERM and a stop cut a step short, and that the log and the
   record match what the relay did. A simulation adds crashes, power cuts, disk faults, jumps of the
   date and lost or late commands, and test/darkroom.py runs the built program in real time.
+- It's only tested that a stop doesn't wait for the disk, and ends no other run. A scene draws when it
+  comes and what the disk is doing, and test/darkroom.py stops a service that can write no file.
 - It's only tested that hang-ups, Ctrl-Z, SIGUSR1, SIGUSR2 and SIGALRM change nothing. Scenes send any
   mix of them around a SIGTERM or Ctrl-C at any point in a run. test/darkroom.py sends real ones, which
   is the only test that Ctrl-Z suspends nothing, and closes a real terminal and a real pipe.

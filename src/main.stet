@@ -17,6 +17,7 @@ import ./recovery
 import ./relay { Relay }
 import ./run_routes
 import ./state { database }
+import ./stop_button { StopButton }
 import ./timer
 
 const data_in_use = 3  // The server library's exit code for that.
@@ -81,7 +82,7 @@ fn serve() -> u8 {
     // The timer recovers in full, but it never starts if the server can't listen.
     if recovery.is_needed() { _ = enlarger.turn_off() }
 
-    with recovery.Startup = recovery.opening() {
+    with recovery.Startup = recovery.opening(), StopButton = stop_button.new() {
       http.serve(
         host,
         port,

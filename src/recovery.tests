@@ -193,13 +193,13 @@ test "if the disk fails in a pause, the next step doesn't start" {
   })
 }
 
-test "on a failed disk a stop is refused, but SIGTERM still puts the lamp out and logs it" {
+test "on a failed disk SIGTERM still puts the lamp out and logs it" {
   with_exact_times(() => {
     since = checkpoint()
-    id = start_print()
+    _ = start_print()
     wait(500ms)
     set_disk_fault(:error)
-    expect anonymous().post("/runs/{id}/stop", "").status() == 503
+    expect anonymous().post("/prints", `{"base_ms":1000}`).status() == 503
     expect Peers.lit_at is not none
     send_sigterm()
     expect since.exit_codes() == [1]  // The saved run still says that the lamp may be on.

@@ -5,7 +5,7 @@ import settings
 import tasks
 import web
 
-const answer_timeout = 2s
+pub const answer_timeout = 2s
 
 // How long a command that was never confirmed is assumed to be able to reach the relay.
 pub const max_command_delay = 30s

@@ -16,7 +16,7 @@ pub data Run {
   steps: List<Step>,               // A copy, since the plan may gain offsets later.
   exposures: List<Exposure> = [],  // One for each step that has ended, in order.
   is_lit: Bool = false,            // Whether the lamp may be burning for the next step.
-  is_stop_wanted: Bool = false,
+  is_stop_wanted: Bool = false,    // Unused. Without it, older releases couldn't open the data.
   status: Status = :running,
 }
 

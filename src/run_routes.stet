@@ -3,10 +3,13 @@ import error
 import json { Json }
 import server/http { Accepted, Anyone, NoLimit, Reply, Request, Response }
 import server/rules
+import server/store
 import server/verbs { Verbs }
 import ./paging { Page, Wanted }
+import ./relay
 import ./run { PauseMs, Run, Status }
 import ./state { database }
+import ./stop_button { StopButton }
 import ./stops { Stops }
 
 pub fn add_routes(edit router: http.Router<()>) {
@@ -102,14 +105,29 @@ fn start(_: Anyone<NoLimit>, request: Request, new: NewRun) -> Response {
 
 // Asks the timer to stop. The run's record says so once the lamp is off.
 fn stop(_: Anyone<NoLimit>, request: Request, id: Str) -> Response {
-  database.write(request, rules.no_caller(), (state, tx) => {
-    found = error.found(state.runs.get(id))
-    if found.status is not :running { fail error.conflict("That run has ended.", code: "ended") }
+  claim before StopButton.press(pressed_id) { pressed_id == id }
 
-    tx.allow_when_full()
-    state.edit_run(id, row => { row.is_stop_wanted = true })
-    Accepted(view(id, found)).respond()
+  found = error.found(database.state().runs.get(id))
+  if found.status is :running { StopButton.press(id) }
+  if request.header("idempotency-key") is none { return reply_to_stop(id, found) }
+
+  // All that's saved is the reply, for a repeat, so a failure doesn't change it. A write to a disk
+  // that hangs holds up the timer too, so the lamp has to go out first.
+  _ = store.on_sync.wait_until(time_to_go_dark, () => {
+    database.state().runs.get(id)?.status != :running
   })
+
+  database.write(request, rules.no_caller(), (_, _) => reply_to_stop(id, found)) catch _ {
+    reply_to_stop(id, found)
+  }
+}
+
+// "Off" may have to wait for the answer to "on", and then for its own.
+const time_to_go_dark = relay.answer_timeout * 2
+
+fn reply_to_stop(id: Str, found: Run) -> Response {
+  if found.status is not :running { fail error.conflict("That run has ended.", code: "ended") }
+  Accepted(view(id, found)).respond()
 }
 
 fn list(_: Anyone, request: Request, wanted: Wanted) -> Page<RunView> {

@@ -9,6 +9,7 @@ import ./recovery
 import ./relay { Relay }
 import ./run { Run, Status }
 import ./state { State, database, save_progress }
+import ./stop_button { StopButton }
 
 // The server only cancels background work once its requests have drained, which can take seconds.
 // The lamp can't wait for that, so this listens for the signal itself.
@@ -34,7 +35,7 @@ pub fn drive(enlarger: Relay) {
 fn end_late_run() {
   _ = tasks.sleep(forever)  // The server cancels this once its requests have drained.
   (id, _) = database.state().current_run() else return
-  end_run(id, cut_short_status()) catch e { log_failed_save(e) }
+  end_run(id, cut_short_status(id)) catch e { log_failed_save(e) }
 }
 
 // This is sent even between runs, since someone may have lit the lamp by hand to focus.
@@ -83,10 +84,13 @@ fn carry_out_next_run(enlarger: Relay) -> Bool {
 
   if not wait_for(state => state.current_run() is not none) { return false }
   (id, current) = database.state().current_run() else panic("only the timer ends a run")
-  ending = tasks.cancel_when(() => expose_steps(enlarger, id, current), wait_for_stop)
+  ending = tasks.cancel_when(
+    () => expose_steps(enlarger, id, current),
+    () => stop_button.wait_for_press(id),
+  )
   status: Status = match ending {
     :completed => :completed
-    :cut_short => cut_short_status()
+    :cut_short => cut_short_status(id)
     :relay_failed => :relay_failed
   }
 
@@ -94,16 +98,8 @@ fn carry_out_next_run(enlarger: Relay) -> Bool {
   status is not :relay_failed or recovery.make_lamp_safe(enlarger)
 }
 
-fn cut_short_status() -> Status {
-  if is_stop_wanted(database.state()) { :stopped } else { :terminated }
-}
-
-fn is_stop_wanted(state: State) -> Bool {
-  state.current_run() is some((_, current)) and current.is_stop_wanted
-}
-
-fn wait_for_stop() {
-  _ = wait_for(is_stop_wanted) catch _ { panic("tables in memory can always be read") }
+fn cut_short_status(id: Str) -> Status {
+  if StopButton.is_pressed_for(id) { :stopped } else { :terminated }
 }
 
 // Returns true once the saved state passes the test, or false if this task is canceled first.

@@ -180,11 +180,10 @@ test "a printer can stop a run, and then start another" {
     id = start_print()
     wait_into_step(1, 700ms)
     expect anonymous().post("/runs/{id}/stop", "").status() == 202
-    burned_ms = 702  // The stop is saved first, which takes the simulated disk 2 ms.
     wait(10s)
     expect statuses(id) == ["stopped", "completed", "cut_short", "not_started"]
-    expect Peers.lit_at is none and Peers.burns_ms == [2000, burned_ms]
-    expect record_of(id).int_at("steps.1.burned_ms") == burned_ms
+    expect Peers.lit_at is none and Peers.burns_ms == [2000, 700]
+    expect record_of(id).int_at("steps.1.burned_ms") == 700
     expect anonymous().post("/runs/{id}/stop", "").text_at("error") == "ended"
     expect anonymous().post("/runs/missing/stop", "").status() == 404
 
