@@ -13,6 +13,8 @@ pub shared type FakeRelay {
   pub lit_at: Moment? = none,
   pub burns_ms: List<Int> = [],
   pub burning_since: MonotonicTime? = none,
+  pub on_answer_ms: Int = 0,  // It switches at once, and answers this much later.
+  pub off_answer_ms: Int = 0,
 }
 
 pub FakeRelay is Peers {
@@ -28,7 +30,10 @@ pub FakeRelay is Peers {
       @lit_at = none
     }
 
-    FakeResponse { status: 204 }
+    FakeResponse {
+      status: 204,
+      delay_ms: if @lit_at is none { @off_answer_ms } else { @on_answer_ms },
+    }
   }
 }
 
