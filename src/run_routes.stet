@@ -23,12 +23,14 @@ data RunView is Json {
   id: Text,
   plan: Text,
   status: Status,
+  mistimed: Bool? = none,
   started_at: Moment,
   pause_ms: Int,
   steps: List<StepView>,
 }
 
-// A step that has ended has either `burned_ms` and `margin_ms`, or `at_least_ms`.
+// A step that has ended has either `burned_ms` and `margin_ms`, or `at_least_ms`. Here and in
+// a run, `mistimed` is either true or left out.
 data StepView is Json {
   name: Text,
   stops: Stops,
@@ -37,9 +39,13 @@ data StepView is Json {
   burned_ms: Int? = none,
   margin_ms: Int? = none,
   at_least_ms: Int? = none,
+  mistimed: Bool? = none,
 }
 
 fn view(id: Str, shown: Run) -> RunView {
+  // A run is marked exactly when one of its steps is.
+  claim result.mistimed == if result.steps.any(step => step.mistimed == true) { true } else { none }
+
   Run { plan_id, status, started_at, pause_ms, .. } = shown
   steps = List.filled_by(shown.steps.size, index => step_view(shown, index))
   RunView { id, plan: plan_id, status, started_at, pause_ms, steps }
@@ -63,6 +69,14 @@ fn step_view(shown: Run, index: Int) -> StepView {
   // One that may have had light is never shown as if it had none.
   claim (result.status == "not_started")
     == (index > shown.exposures.size or (index == shown.exposures.size and not shown.is_lit))
+
+  // It's marked exactly when it completed, and missed its time by over 50 ms and by over 5%.
+  claim if result.status == "completed" and result.burned_ms is some(burned_ms) {
+    miss = (burned_ms - result.ms).abs()
+    result.mistimed == if miss > 50 and 100 * miss > 5 * result.ms { true } else { none }
+  } else {
+    result.mistimed is none
+  }
 
   step = shown.steps[index]
   planned = StepView { name: step.name, stops: step.stops, ms: step.ms, status: "not_started" }
