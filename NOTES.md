@@ -1,13 +1,9 @@
 # Notes
 
 ## Open questions about the spec
-- **What if a step is shorter than the relay takes to answer?** "Off" waits for the answer to "on", so
-  that it can't overtake it. With answers of 300 ms, patches of 100 to 200 ms all burn for 300 ms and
-  are `completed`, though their `burned_ms` is true. That breaks rules 1 and 3. The run could end with
-  a failure instead.
 - **Should saving a plan be refused while the lamp is lit?** A slow or failed sync holds nothing up.
   But a disk that hangs in the write itself, as a dead network mount does, freezes the whole service if
-  a plan is saved just then. A stop and the step's end then wait for it, against rules 1 and 13.
+  a plan is saved just then. A stop and the step's end then wait for it, against rule 13.
   Refusing would avoid that, but no plan could be made during a step.
 - **Can the machine go to sleep during a run?** The service's clock doesn't count sleep, so the lamp
   would burn on, and `burned_ms` would be too low with no warning. It could use a clock that does.
@@ -15,10 +11,12 @@
   service is killed, suspended or unable to start. Today's command has no such time.
 
 ## Rules that must always hold
-1. A step lasts my base time multiplied by two to the power of its offset, to the nearest
-   millisecond. That's the whole time that the lamp burns for it, with the rest of the sheet masked.
+1. A step's planned time is my base time multiplied by two to the power of its offset, to the nearest
+   millisecond. That's the whole time that the lamp should burn for it, with the rest of the sheet
+   masked. A burn that misses it is marked (rule 14).
 2. The order in which I added offsets never changes a step's time.
-3. Each patch of my test strip gets more light than the one before.
+3. Each patch of my test strip has a longer planned time than the one before. A burn that misses its
+   time is marked (rule 14).
 4. The lamp is never left on. When the service is terminated, the lamp is off before it exits.
 5. The log and the run's record tell me how much light the paper really got, even for a step that
    was cut short. "Exactly" means `burned_ms` with its `margin_ms`, or `at_least_ms` where the
@@ -39,6 +37,9 @@
     gets. They don't suspend or end the service, or change what SIGTERM and Ctrl-C do.
 13. My stop puts the lamp out at once, whatever the disk is doing, and no later step starts. It only
     ever stops the run that I named.
+14. A `completed` step is marked `mistimed` exactly when its `burned_ms` differs from its planned time,
+    either way, by over 50 ms and also by over 5%. Then so is its run, however old it is, and the step's
+    line in the log is a warning. No other step or run is marked.
 
 ## Other rules that a user would notice
 - An offset is text, such as "1", "+1/3" or "-5/6". It has to be a whole number of twelfths of a

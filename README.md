@@ -6,7 +6,7 @@ On SIGTERM or Ctrl-C it switches the lamp off, and logs how long the cut-short s
 
 **The lamp burns for each step's whole time, base × 2^offset,** so mask everything but that step's
 region or patch. A burn isn't added on top of the base. No step can be shorter than the time that the
-relay takes to answer, so check `burned_ms` if your steps are very short.
+relay takes to answer, so look for `mistimed` (below) if your steps are very short.
 
 ## Running it
 
@@ -45,6 +45,10 @@ time that the relay took to answer. If the service can't know, the step has `at_
 The log has the same numbers:
 
     {"time":"…","level":"warn","msg":"exposure","run":"…","name":"sky","status":"cut_short","step":2,"planned_ms":20000,"burned_ms":4321,"margin_ms":2}
+
+A `completed` step has `"mistimed":true` if its `burned_ms` misses its planned time, either way, by
+more than 50 ms and also by more than 5%. So does its run, which goes on and keeps its status.
+`margin_ms` plays no part. The step's line in the log is then a `warn`, with `"mistimed":"true"`.
 
 ## Ending it
 Press Ctrl-C, or send SIGTERM. Doing so again doesn't hurry it, since it may still be waiting for the
@@ -95,6 +99,8 @@ Ctrl-Z, SIGUSR1, SIGUSR2 and SIGALRM do nothing.
 - Each exposure is handed unchanged to the log and then to the store, and a step's view has the light
   that's stored for it. Writing the log's line and the row, saving it again after a disk failure, and
   putting the views into a reply are only tested.
+- A step's view is marked `mistimed` exactly when it completed and missed its time by over 50 ms and
+  over 5%, and a run's view exactly when one of its steps is. The warning in the log is only tested.
 - Recovery only declares a lamp safe after an "off" that the relay confirmed. It's only tested that
   nothing else ends the doubt, and that recovery waits 30 s for stray commands.
 

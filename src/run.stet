@@ -36,6 +36,15 @@ pub fn Run.record(edit self, exposure: Exposure) {
   @is_lit = false
 }
 
+// Whether a step completed, but missed its time by over 50 ms and by over 5%. This isn't stored,
+// so it also covers runs that older releases saved.
+pub fn is_mistimed(step: Step, exposure: Exposure) -> Bool {
+  if exposure.ending is not :completed { return false }
+  :measured(found) = exposure.light else return false
+  allowed_ms = max(50, step.ms / 20)
+  found.burned_ms < step.ms - allowed_ms or found.burned_ms > step.ms + allowed_ms
+}
+
 // Whether there's a step for each exposure, including one that may be under way.
 pub fn Run.fits_its_steps(self) -> Bool {
   @exposures.size + (if @is_lit { 1 } else { 0 }) <= @steps.size

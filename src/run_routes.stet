@@ -7,7 +7,7 @@ import server/store
 import server/verbs { Verbs }
 import ./paging { Page, Wanted }
 import ./relay
-import ./run { PauseMs, Run, Status }
+import ./run { PauseMs, Run, Status, is_mistimed }
 import ./state { database }
 import ./stop_button { StopButton }
 import ./stops { Stops }
@@ -48,7 +48,8 @@ fn view(id: Str, shown: Run) -> RunView {
 
   Run { plan_id, status, started_at, pause_ms, .. } = shown
   steps = List.filled_by(shown.steps.size, index => step_view(shown, index))
-  RunView { id, plan: plan_id, status, started_at, pause_ms, steps }
+  mistimed = mark_if(steps.any(step => step.mistimed == true))
+  RunView { id, plan: plan_id, status, mistimed, started_at, pause_ms, steps }
 }
 
 fn step_view(shown: Run, index: Int) -> StepView {
@@ -86,11 +87,16 @@ fn step_view(shown: Run, index: Int) -> StepView {
   }
 
   exposure = shown.exposures.get(index) else return planned
-  ended = StepView { ..planned, status: exposure.ending.name }
+  mistimed = mark_if(is_mistimed(step, exposure))
+  ended = StepView { ..planned, status: exposure.ending.name, mistimed }
   match exposure.light {
     :measured(found) => StepView { ..ended, burned_ms: found.burned_ms, margin_ms: found.margin_ms }
     :at_least(ms) => StepView { ..ended, at_least_ms: ms }
   }
+}
+
+fn mark_if(is_marked: Bool) -> Bool? {
+  if is_marked { true } else { none }
 }
 
 data NewRun is Json { plan: Text, pause_ms: PauseMs = 5000 }

@@ -7,7 +7,7 @@ import ./lamp { Ending, Exposure }
 import ./plan { Step }
 import ./recovery
 import ./relay { Relay }
-import ./run { Run, Status }
+import ./run { Run, Status, is_mistimed }
 import ./state { State, database, save_progress }
 import ./stop_button { StopButton }
 
@@ -193,10 +193,13 @@ fn log_exposure(id: Str, index: Int, step: Step, exposure: Exposure) {
     :at_least(ms) => numbers.push(("at_least_ms", ms))
   }
 
-  logging.log(
-    if exposure.ending is :completed { :info } else { :warn },
-    "exposure",
-    fields: [("run", "{id}"), ("name", "{step.name}"), ("status", "{exposure.ending}")],
-    numbers: numbers,
-  )
+  var fields: List<(LogLine, LogLine)> = [
+    ("run", "{id}"),
+    ("name", "{step.name}"),
+    ("status", "{exposure.ending}"),
+  ]
+  has_missed = is_mistimed(step, exposure)
+  if has_missed { fields.push(("mistimed", "true")) }
+  is_good = exposure.ending is :completed and not has_missed
+  logging.log(if is_good { :info } else { :warn }, "exposure", fields: fields, numbers: numbers)
 }
