@@ -5,10 +5,6 @@
   But a disk that hangs in the write itself, as a dead network mount does, freezes the whole service if
   a plan is saved just then. A stop and the step's end then wait for it, against rule 13.
   Refusing would avoid that, but no plan could be made during a step.
-- **Can the machine go to sleep during a run?** The service's clock doesn't count sleep, so the lamp
-  would burn on, and `burned_ms` would be too low with no warning. It could use a clock that does.
-- **Can the relay switch itself off after a given time?** Nothing else can put the lamp out while the
-  service is killed, suspended or unable to start. Today's command has no such time.
 
 ## Rules that must always hold
 1. A step's planned time is my base time multiplied by two to the power of its offset, to the nearest

@@ -66,13 +66,16 @@ too, start it with `2>> timer.log`.
 Ctrl-Z, SIGUSR1, SIGUSR2 and SIGALRM do nothing.
 
 ## What can still leave the lamp on
+The relay can't switch itself off, so the lamp depends on the service.
 - **Killing the service.** That's SIGKILL, a crash, a power cut, or a rarer signal that ends a
   program, such as SIGABRT, SIGXCPU or SIGPWR. Nothing switches the lamp off until the service starts
   again, so run it under a supervisor that restarts it.
 - **Freezing it.** That's SIGSTOP, SIGTTIN, SIGTTOU (which a background job gets if it logs to a
-  terminal under `stty tostop`), a debugger, or a machine that sleeps. The lamp stays as it is until
-  the service is resumed. A disk that hangs in a write, as a dead network mount does, also freezes it
-  if you save a plan in mid-step. Even a stop has to wait for that, so keep the data on a local disk.
+  terminal under `stty tostop`) or a debugger. The lamp stays as it is until the service is resumed.
+- **A disk that hangs in a write,** as a dead network mount does. That freezes the service if you save
+  a plan in mid-step, and even a stop has to wait for it. So keep the data on a local disk.
+- **A machine that sleeps in mid-step.** The lamp burns on, and `burned_ms` leaves the sleep out, so
+  the step isn't marked `mistimed` either. **Don't close a laptop's lid to hide its screen.**
 
 ## What's proved
 **Plans**
