@@ -1,18 +1,16 @@
 # Notes
 
 ## Open questions about the spec
-- **Should saving a plan be refused while the lamp is lit?** A slow or failed sync holds nothing up.
-  But a disk that hangs in the write itself, as a dead network mount does, freezes the whole service if
-  a plan is saved just then. A stop and the step's end then wait for it, against rule 13.
-  Refusing would avoid that, but no plan could be made during a step.
+None.
 
 ## Rules that must always hold
-1. A step's planned time is my base time multiplied by two to the power of its offset, to the nearest
-   millisecond. That's the whole time that the lamp should burn for it, with the rest of the sheet
-   masked. A burn that misses it is marked (rule 14).
-2. The order in which I added offsets never changes a step's time.
-3. Each patch of my test strip has a longer planned time than the one before. A burn that misses its
-   time is marked (rule 14).
+1. An area is a patch of a strip, a region of a print, or the base, which is the rest of the print.
+   The planned times of the steps that light it add up to exactly my base time multiplied by two to the
+   power of its offset, to the nearest millisecond. Unless the plan is layered, that's one step, with
+   the rest of the sheet masked. A step that misses its time is marked (rule 14).
+2. The order in which I added offsets never changes an area's total.
+3. Each patch of my test strip, layered or not, has a longer planned total than the one before. A step
+   that misses its time is marked (rule 14).
 4. The lamp is never left on. When the service is terminated, the lamp is off before it exits.
 5. The log and the run's record tell me how much light the paper really got, even for a step that
    was cut short. "Exactly" means `burned_ms` with its `margin_ms`, or `at_least_ms` where the
@@ -25,29 +23,39 @@
    written, the lamp is still switched on time and the run's record is still saved.
 9. The relay takes `PUT /lamp` with `{"on":true}` or `{"on":false}`, and a 2xx means that the lamp
    has switched.
-10. A good plan is never refused. A print has a step for the base and for each region, and a saved
-    plan's steps always match its offsets.
-11. A run's steps are the ones that its plan had when it started, and it never has more exposures
-    than steps.
+10. A good plan is never refused, even while the lamp is lit. A layered print that's within the limits
+    below is refused exactly when its dodges' times add up to more than its base. A print has an area
+    for the base and for each region, and a saved plan's areas and steps always match its offsets. A
+    plan is layered, or not, for life.
+11. A run's steps and areas are the ones that its plan had when it started, and it never has more
+    exposures than steps.
 12. Ctrl-Z, SIGUSR1, SIGUSR2 and SIGALRM never leave the lamp on, or change the light that my paper
     gets. They don't suspend or end the service, or change what SIGTERM and Ctrl-C do.
-13. My stop puts the lamp out at once, whatever the disk is doing, and no later step starts. It only
-    ever stops the run that I named.
+13. My stop puts the lamp out at once, even if the disk is full, failing or slow to sync, and no later
+    step starts. It only ever stops the run that I named. The one limit is a disk that hangs in a write,
+    as a dead network mount does. If a plan is saved just then, a stop and the step's end wait for it.
 14. A `completed` step is marked `mistimed` exactly when its `burned_ms` differs from its planned time,
     either way, by over 50 ms and also by over 5%. Then so is its run, however old it is, and the step's
-    line in the log is a warning. No other step or run is marked.
+    line in the log is a warning. No other step or run is marked, and no area is.
+15. However a layered run ends, the light that's shown for each area is true, and comes from just the
+    steps that lit it.
 
 ## Other rules that a user would notice
 - An offset is text, such as "1", "+1/3" or "-5/6". It has to be a whole number of twelfths of a
   stop, from -30 to 30 stops.
-- Half a millisecond rounds up. A plan is refused if a step would round to 0 ms or last over a day.
+- Half a millisecond rounds up. A plan is refused if an area would round to 0 ms or last over a day.
 - A strip of several patches is refused if its interval doesn't go up, or if two would round to the
   same time, which only happens at 17 ms or less.
 - A strip has up to 100 patches, and a print up to 200 offsets. A pause lasts up to an hour.
 - A region's name has up to 100 characters. An offset is refused if it takes its region's time out of
   range, even if a later one would bring it back.
-- A print's first step is named "base", so no region can be. Regions follow in the order they were
-  first named, and their names are compared exactly. One whose offsets add up to 0 keeps its step.
+- A print's first area is named "base", so no region can be. Regions follow in the order they were
+  first named, and their names are compared exactly. One whose offsets add up to 0 keeps its area, and
+  unless the print is layered, its step.
+- A layered plan's limits are on its areas, and those refusals come before `dodges_too_long`. A new
+  print is judged on its final totals, but an added offset is refused if the dodges then don't fit,
+  even if a later one would make room.
+- A region may be named "sheet". Its step's `action` tells it from the `expose`.
 - A run keeps the steps that it started with, even if its plan gains an offset. A plan can be run
   any number of times. Plans and runs are never deleted.
 - A run is refused, and not queued, while another is under way or the service is shutting down. One
