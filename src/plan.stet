@@ -2,6 +2,7 @@
 part proofs/plan
 
 import json { Json }
+import server/store
 import ./stops { Stops }
 import ./timing {
   ExposureMs, Twelfths, is_in_range, is_step_time, max_ms, rounds_to_at_least, step_time,
@@ -18,6 +19,10 @@ pub type Region = Text
 // A burn if it's positive, and a dodge if it's negative. One region may have several.
 pub data Offset is Json { region: Region, stops: Stops }
 
+// A patch of a strip, or a print's base or region. `ms` is its total light.
+pub data Area { name: Text, stops: Stops, ms: ExposureMs }
+
+// One burn of the lamp. Steps aren't stored, since they follow from the areas.
 pub data Step { name: Text, stops: Stops, ms: ExposureMs }
 
 pub type PatchCount = Int where 1 <= it <= 100
@@ -30,10 +35,16 @@ pub data Strip is Json {
   patches: PatchCount,
 }
 
-// A print keeps its offsets, so that its steps can be worked out afresh when one is added.
+// A print keeps its offsets, so that its areas can be worked out afresh when one is added.
 pub type Kind = print(List<Offset>) | strip
 
-pub data Plan { base_ms: ExposureMs, kind: Kind, steps: List<Step> }
+pub data Plan { base_ms: ExposureMs, kind: Kind, areas: List<Area> }
+pub Plan is store.Row { areas as "steps" }
+
+// Each area has a step of its own, with the rest of the sheet masked.
+pub fn steps_of(areas: [Area]) -> List<Step> {
+  areas.map(area => Step { name: area.name, stops: area.stops, ms: area.ms })
+}
 
 pub type Refusal = time_out_of_range | too_many_offsets | not_increasing | not_a_print
 
@@ -47,7 +58,7 @@ spec fn first_named(offsets: [Offset], name: Str) -> Int {
   offsets.find_where(offset => offset.region == name) else -1
 }
 
-// Plans the base exposure, and then a step for each region, in the order they were first named.
+// Plans an area for the base, and then one for each region, in the order they were first named.
 pub fn for_print(base_ms: ExposureMs, offsets: [Offset]) -> Plan {
   // It's accepted unless it has too many offsets, or a region's time is out of range.
   claim succeeds
@@ -58,37 +69,37 @@ pub fn for_print(base_ms: ExposureMs, offsets: [Offset]) -> Plan {
     result.base_ms == base_ms and result.kind is :print(kept) and kept[..] == offsets
   }
 
-  // The base comes first, and every region has a step.
+  // The base comes first, and every region has an area.
   claim if succeeds {
-    result.steps.size >= 1 and result.steps[0].name == "base" and result.steps[0].ms == base_ms
+    result.areas.size >= 1 and result.areas[0].name == "base" and result.areas[0].ms == base_ms
   }
 
   claim if succeeds {
-    every offset in offsets { result.steps.map(step => step.name).has(offset.region) }
+    every offset in offsets { result.areas.map(area => area.name).has(offset.region) }
   }
 
-  // They're in order, so no region has two steps, and there's none that wasn't asked for.
+  // They're in order, so no region has two areas, and there's none that wasn't asked for.
   claim if succeeds {
-    every i in 1..result.steps.size {
-      first_named(offsets, result.steps[i - 1].name) < first_named(offsets, result.steps[i].name)
+    every i in 1..result.areas.size {
+      first_named(offsets, result.areas[i - 1].name) < first_named(offsets, result.areas[i].name)
     }
   }
 
   claim if succeeds {
-    every step in result.steps {
-      step.stops.twelfths == added_to(offsets, step.name)
-        and is_step_time(base_ms, step.stops.twelfths, step.ms)
+    every area in result.areas {
+      area.stops.twelfths == added_to(offsets, area.name)
+        and is_step_time(base_ms, area.stops.twelfths, area.ms)
     }
   }
 
   if offsets.size > max_offsets { fail Refusal.too_many_offsets }
-  names = step_names(offsets)
+  names = area_names(offsets)
   prove added_to(offsets, "base") == 0
   proof timing.no_offset_gives_the_base(base_ms)
-  steps = names.map(name => timed_step(name, base_ms, total_offset(offsets, name)))
-  prove every i in 0..names.size { steps[i].name == names[i] }
-  prove steps.map(step => step.name) == names
-  Plan { base_ms, kind: :print(offsets), steps }
+  areas = names.map(name => timed_area(name, base_ms, total_offset(offsets, name)))
+  prove every i in 0..names.size { areas[i].name == names[i] }
+  prove areas.map(area => area.name) == names
+  Plan { base_ms, kind: :print(offsets), areas }
 }
 
 pub fn Plan.with_offset(self, offset: Offset) -> Plan {
@@ -109,50 +120,50 @@ spec fn Strip.is_ordinary(self) -> Bool {
     and not rounds_to_at_least(@base_ms, last, max_ms + 1)
 }
 
-// Plans a step for each patch. Very short times can round to the same millisecond, and such a strip
-// is refused, since nudging a time would put it off its stop.
+// Plans an area for each patch. Very short times can round to the same millisecond, and such a
+// strip is refused, since nudging a time would put it off its stop.
 pub fn for_strip(strip: Strip) -> Plan {
   claim if strip.is_ordinary() { succeeds }
   claim if succeeds { result.base_ms == strip.base_ms and result.kind is :strip }
-  claim if succeeds { result.steps.size == strip.patches }
+  claim if succeeds { result.areas.size == strip.patches }
   claim if succeeds {
-    every i, step in result.steps {
-      step.stops.twelfths == strip.first.twelfths + i * strip.interval.twelfths
-        and is_step_time(strip.base_ms, step.stops.twelfths, step.ms)
+    every i, area in result.areas {
+      area.stops.twelfths == strip.first.twelfths + i * strip.interval.twelfths
+        and is_step_time(strip.base_ms, area.stops.twelfths, area.ms)
     }
   }
 
   claim if succeeds {
-    every i in 1..result.steps.size { result.steps[i - 1].ms < result.steps[i].ms }
+    every i in 1..result.areas.size { result.areas[i - 1].ms < result.areas[i].ms }
   }
 
-  var steps = List<Step>()
+  var areas = List<Area>()
   for i in 0..strip.patches {
-    invariant steps.size == i
-    invariant every j, done in steps {
+    invariant areas.size == i
+    invariant every j, done in areas {
       done.stops.twelfths == strip.first.twelfths + j * strip.interval.twelfths
         and is_step_time(strip.base_ms, done.stops.twelfths, done.ms)
     }
 
     // The test below keeps this true of any strip. The steps around it show that an ordinary strip
     // always passes that test.
-    invariant every j in 1..steps.size { steps[j - 1].ms < steps[j].ms }
+    invariant every j in 1..areas.size { areas[j - 1].ms < areas[j].ms }
 
     total = strip.first.twelfths + i * strip.interval.twelfths
     proof ordinary_patch_is_in_range(strip, i)
-    step = timed_step("patch {i + 1}", strip.base_ms, total)
-    prove if strip.is_ordinary() and i > 0 { steps[i - 1].ms < step.ms } by {
-      ordinary_patch_is_longer(strip, i, steps[i - 1].ms, step.ms)
+    area = timed_area("patch {i + 1}", strip.base_ms, total)
+    prove if strip.is_ordinary() and i > 0 { areas[i - 1].ms < area.ms } by {
+      ordinary_patch_is_longer(strip, i, areas[i - 1].ms, area.ms)
     }
 
-    if steps.last() is some(previous) and step.ms <= previous.ms { fail Refusal.not_increasing }
-    steps.push(step)
+    if areas.last() is some(previous) and area.ms <= previous.ms { fail Refusal.not_increasing }
+    areas.push(area)
   }
 
-  Plan { base_ms: strip.base_ms, kind: :strip, steps }
+  Plan { base_ms: strip.base_ms, kind: :strip, areas }
 }
 
-fn step_names(offsets: [Offset]) -> List<Text> {
+fn area_names(offsets: [Offset]) -> List<Text> {
   claim result.size >= 1 and result[0] == "base"
   claim every offset in offsets { result.has(offset.region) }
   claim every i in 1..result.size {
@@ -180,7 +191,7 @@ fn total_offset(offsets: [Offset], name: Str) -> Int {
   offsets.sum(offset => if offset.region == name { offset.stops.twelfths } else { 0 })
 }
 
-fn timed_step(name: Str, base_ms: ExposureMs, total: Int) -> Step {
+fn timed_area(name: Str, base_ms: ExposureMs, total: Int) -> Area {
   claim succeeds == is_in_range(base_ms, total)
   claim if succeeds {
     result.name == name
@@ -191,16 +202,16 @@ fn timed_step(name: Str, base_ms: ExposureMs, total: Int) -> Step {
   proof timing.thirty_stops_is_enough(base_ms, total)
   twelfths = Twelfths.of(total) else fail Refusal.time_out_of_range
   ms = step_time(base_ms, twelfths) else fail Refusal.time_out_of_range
-  Step { name, stops: Stops { twelfths }, ms }
+  Area { name, stops: Stops { twelfths }, ms }
 }
 
-// However the same offsets are ordered, a region's step has the same time.
+// However the same offsets are ordered, a region has the same total.
 pub proof fn order_is_ignored(base_ms: ExposureMs, a: [Offset], b: [Offset]) {
   require is_permutation(a, b)
   require for_print(base_ms, a) succeeds, for_print(base_ms, b) succeeds
 
-  claim every x in for_print(base_ms, a).steps {
-    every y in for_print(base_ms, b).steps {
+  claim every x in for_print(base_ms, a).areas {
+    every y in for_print(base_ms, b).areas {
       if x.name == y.name { x.ms == y.ms }
     }
   }

@@ -4,7 +4,7 @@ fn offset(region: Region, twelfths: Twelfths) -> Offset {
   Offset { region, stops: Stops { twelfths } }
 }
 
-fn times(plan: Plan) -> List<(Text, Int)> { plan.steps.map(step => (step.name, Int(step.ms))) }
+fn times(plan: Plan) -> List<(Text, Int)> { plan.areas.map(area => (area.name, Int(area.ms))) }
 
 test "a print is the base, and then one step for each region" {
   plan = for_print(10_000, [offset("sky", 4), offset("face", -4), offset("sky", 8)])
@@ -22,13 +22,13 @@ test "only a region's total has to be in range" {
     offset("sky", 360),
     offset("sky", -360),
     offset("sky", -360),
-  ]).steps[1].ms == 1000
+  ]).areas[1].ms == 1000
   expect for_print(1000, [offset("sky", 360), offset("sky", 360)]) fails :time_out_of_range
   expect for_print(1000, [offset("sky", each(240, -240))]) fails :time_out_of_range
 }
 
 test "a print has at most 200 offsets" {
-  expect for_print(1000, List.filled(200, offset("sky", 0))).steps.size == 2
+  expect for_print(1000, List.filled(200, offset("sky", 0))).areas.size == 2
   expect for_print(1000, List.filled(201, offset("sky", 0))) fails :too_many_offsets
 }
 
@@ -53,7 +53,7 @@ fn strip(base_ms: ExposureMs, first: Twelfths, interval: Twelfths, patches: Patc
 }
 
 test "a strip goes up in thirds or sixths" {
-  expect strip(10_000, -4, 4, 5).steps.map(step => Int(step.ms))
+  expect strip(10_000, -4, 4, 5).areas.map(area => Int(area.ms))
     == [7937, 10_000, 12_599, 15_874, 20_000]
   expect times(strip(10_000, 0, 2, 2)) == [("patch 1", 10_000), ("patch 2", 11_225)]
 }
@@ -77,7 +77,7 @@ test "a short strip is only refused if two of its times would be the same" {
       if [1, 2, 3].any(i => rounded[i - 1] == rounded[i]) {
         expect strip(base_ms, 0, interval, 4) fails :not_increasing
       } else {
-        expect strip(base_ms, 0, interval, 4).steps.map(step => F64(step.ms)) == rounded
+        expect strip(base_ms, 0, interval, 4).areas.map(area => F64(area.ms)) == rounded
       }
     }
   }
@@ -85,7 +85,7 @@ test "a short strip is only refused if two of its times would be the same" {
 
 // From 9 ms up, a sixth of a stop is more than a millisecond.
 test "a strip in sixths is accepted from a base of 9 ms or more" {
-  for base_ms in 9..=300 { expect strip(base_ms, 0, 2, 13).steps[12].ms == 4 * base_ms }
+  for base_ms in 9..=300 { expect strip(base_ms, 0, 2, 13).areas[12].ms == 4 * base_ms }
 }
 
 test "a strip can't run past a day" { expect strip(max_ms / 2, 0, 12, 3) fails :time_out_of_range }

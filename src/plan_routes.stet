@@ -32,7 +32,8 @@ data PlanView is Json {
 }
 
 fn view(id: Str, shown: Plan) -> PlanView {
-  Plan { base_ms, kind, steps } = shown
+  Plan { base_ms, kind, areas } = shown
+  steps = plan.steps_of(areas)
   match kind {
     :print(offsets) => PlanView { id, kind: "print", base_ms, offsets, steps }
     :strip => PlanView { id, kind: "strip", base_ms, offsets: none, steps }

@@ -1,27 +1,27 @@
 // What has to be true of every plan that's saved. This doesn't use the code that makes plans, so
 // that a slip there isn't repeated here.
-import ./plan { Offset, Plan, Step }
+import ./plan { Area, Offset, Plan }
 import ./timing { has_time }
 
 // Whether the plan has the steps that its base and its offsets call for.
 pub fn has_right_steps(saved: Plan) -> Bool {
-  Plan { base_ms, kind, steps } = saved
-  if steps.is_empty() { return false }
-  if not steps.all(step => has_time(base_ms, step.stops.twelfths, step.ms)) { return false }
+  Plan { base_ms, kind, areas } = saved
+  if areas.is_empty() { return false }
+  if not areas.all(area => has_time(base_ms, area.stops.twelfths, area.ms)) { return false }
   match kind {
-    :print(offsets) => has_a_step_for_each(offsets, steps) and has_totals_of(offsets, steps)
-    :strip => every i in 1..steps.size { steps[i - 1].ms < steps[i].ms }
+    :print(offsets) => has_an_area_for_each(offsets, areas) and has_totals_of(offsets, areas)
+    :strip => every i in 1..areas.size { areas[i - 1].ms < areas[i].ms }
   }
 }
 
-// Whether the steps are the base's, and then one for each region, in the order they were named.
-fn has_a_step_for_each(offsets: [Offset], steps: [Step]) -> Bool {
-  names = steps.map(step => step.name)
+// Whether the areas are the base's, and then one for each region, in the order they were named.
+fn has_an_area_for_each(offsets: [Offset], areas: [Area]) -> Bool {
+  names = areas.map(area => area.name)
   names.size >= 1
     and names[0] == "base"
     and offsets.all(offset => names.has(offset.region))
-    and every i in 1..steps.size {
-      position(offsets, steps[i - 1].name) < position(offsets, steps[i].name)
+    and every i in 1..areas.size {
+      position(offsets, areas[i - 1].name) < position(offsets, areas[i].name)
     }
 }
 
@@ -29,10 +29,10 @@ fn position(offsets: [Offset], name: Str) -> Int {
   offsets.find_where(offset => offset.region == name) else -1
 }
 
-fn has_totals_of(offsets: [Offset], steps: [Step]) -> Bool {
-  steps.all(step => {
-    step.stops.twelfths
-      == offsets.filter(offset => offset.region == step.name).sum(offset => offset.stops.twelfths)
+fn has_totals_of(offsets: [Offset], areas: [Area]) -> Bool {
+  areas.all(area => {
+    area.stops.twelfths
+      == offsets.filter(offset => offset.region == area.name).sum(offset => offset.stops.twelfths)
   })
 }
 

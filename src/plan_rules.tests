@@ -20,48 +20,48 @@ fn broken_by(was: Plan?, now: Plan?) -> Text? {
   copy Str(broken.text())
 }
 
-fn step(name: Str, twelfths: Twelfths, ms: ExposureMs) -> Step {
-  Step { name, stops: Stops { twelfths }, ms }
+fn area(name: Str, twelfths: Twelfths, ms: ExposureMs) -> Area {
+  Area { name, stops: Stops { twelfths }, ms }
 }
 
 const burn = Offset { region: "sky", stops: Stops { twelfths: 6 } }
 const dodge = Offset { region: "face", stops: Stops { twelfths: -12 } }
 
-fn print_with(steps: [Step]) -> Plan {
-  Plan { base_ms: 1000, kind: :print([burn, dodge, burn]), steps }
+fn print_with(areas: [Area]) -> Plan {
+  Plan { base_ms: 1000, kind: :print([burn, dodge, burn]), areas }
 }
 
-fn strip_with(steps: [Step]) -> Plan { Plan { base_ms: 1000, kind: :strip, steps } }
+fn strip_with(areas: [Area]) -> Plan { Plan { base_ms: 1000, kind: :strip, areas } }
 
 test "a saved print has just the steps that its offsets call for" {
-  base = step("base", 0, 1000)
-  sky = step("sky", 12, 2000)
-  face = step("face", -12, 500)
+  base = area("base", 0, 1000)
+  sky = area("sky", 12, 2000)
+  face = area("face", -12, 500)
   expect broken_by(none, print_with([base, sky, face])) is none
 
-  bad: List<List<Step>> = [
+  bad: List<List<Area>> = [
     [],
     [sky, face],
     [base, sky],
     [base, face, sky],
     [base, sky, sky, face],
-    [base, sky, face, step("sea", 0, 1000)],
-    [step("base", 12, 2000), sky, face],
-    [base, step("sky", 6, 1414), face],
-    [base, step("sky", 12, 1999), face],
-    [base, step("sky", 12, 2001), face],
+    [base, sky, face, area("sea", 0, 1000)],
+    [area("base", 12, 2000), sky, face],
+    [base, area("sky", 6, 1414), face],
+    [base, area("sky", 12, 1999), face],
+    [base, area("sky", 12, 2001), face],
   ]
 
-  for steps in bad { expect broken_by(none, print_with(steps)) == wrong_steps }
+  for areas in bad { expect broken_by(none, print_with(areas)) == wrong_steps }
 }
 
 test "a saved strip's times are right, and increase" {
-  first = step("patch 1", 0, 1000)
-  second = step("patch 2", 4, 1260)
+  first = area("patch 1", 0, 1000)
+  second = area("patch 2", 4, 1260)
   expect broken_by(none, strip_with([first, second])) is none
 
-  bad: List<List<Step>> = [[], [second, first], [first, first], [first, step("patch 2", 4, 1259)]]
-  for steps in bad { expect broken_by(none, strip_with(steps)) == wrong_steps }
+  bad: List<List<Area>> = [[], [second, first], [first, first], [first, area("patch 2", 4, 1259)]]
+  for areas in bad { expect broken_by(none, strip_with(areas)) == wrong_steps }
 }
 
 test "a print's steps have to follow a new offset" {
@@ -72,11 +72,11 @@ test "a print's steps have to follow a new offset" {
 
 test "a plan is never removed, and keeps its base and its offsets" {
   print = plan.for_print(1000, [burn])
-  strip = strip_with([step("patch 1", 0, 1000)])
+  strip = strip_with([area("patch 1", 0, 1000)])
   expect broken_by(each(print, strip), none) == rewritten
   expect broken_by(print, plan.for_print(2000, [burn])) == rewritten
   expect broken_by(print, plan.for_print(1000, [])) == rewritten
   expect broken_by(print, plan.for_print(1000, [dodge, burn])) == rewritten
   expect broken_by(print, strip) == rewritten and broken_by(strip, print) == rewritten
-  expect broken_by(strip, strip_with([step("patch 1", 12, 2000)])) == rewritten
+  expect broken_by(strip, strip_with([area("patch 1", 12, 2000)])) == rewritten
 }

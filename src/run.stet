@@ -1,6 +1,7 @@
 // The record of one sheet of paper being exposed.
+import server/store
 import ./lamp { Exposure }
-import ./plan { Step }
+import ./plan { Area, Step }
 
 // A run is `interrupted` if the service crashed during it, or couldn't save its progress. If it's
 // still `is_lit`, nobody knows how long that step burned.
@@ -13,16 +14,20 @@ pub data Run {
   plan_id: Text,
   started_at: Moment,
   pause_ms: PauseMs,
-  steps: List<Step>,               // A copy, since the plan may gain offsets later.
+  areas: List<Area>,               // A copy, since the plan may gain offsets later.
   exposures: List<Exposure> = [],  // One for each step that has ended, in order.
   is_lit: Bool = false,            // Whether the lamp may be burning for the next step.
   is_stop_wanted: Bool = false,    // Unused. Without it, older releases couldn't open the data.
   status: Status = :running,
 }
 
+pub Run is store.Row { areas as "steps" }
+
+pub fn Run.steps(self) -> List<Step> { plan.steps_of(@areas) }
+
 // Notes that the lamp is about to be lit for the step at `index`, which has to be the next one.
 pub fn Run.begin_step(edit self, index: Int) {
-  require not @is_lit, index == @exposures.size, index < @steps.size
+  require not @is_lit, index == @exposures.size, index < @steps().size
 
   @is_lit = true
 }
@@ -47,7 +52,7 @@ pub fn is_mistimed(step: Step, exposure: Exposure) -> Bool {
 
 // Whether there's a step for each exposure, including one that may be under way.
 pub fn Run.fits_its_steps(self) -> Bool {
-  @exposures.size + (if @is_lit { 1 } else { 0 }) <= @steps.size
+  @exposures.size + (if @is_lit { 1 } else { 0 }) <= @steps().size
 }
 
 // Whether this run could have come from `was`, without rewriting anything that had happened.
@@ -56,6 +61,6 @@ pub fn Run.follows(self, was: Run) -> Bool {
   @plan_id == was.plan_id
     and @started_at == was.started_at
     and @pause_ms == was.pause_ms
-    and @steps == was.steps
+    and @areas == was.areas
     and @exposures.first_items(was.exposures.size) == was.exposures[..]
 }

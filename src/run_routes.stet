@@ -6,6 +6,7 @@ import server/rules
 import server/store
 import server/verbs { Verbs }
 import ./paging { Page, Wanted }
+import ./plan { Step }
 import ./relay
 import ./run { PauseMs, Run, Status, is_mistimed }
 import ./state { database }
@@ -43,17 +44,22 @@ data StepView is Json {
 }
 
 fn view(id: Str, shown: Run) -> RunView {
+  // It shows each of the run's steps, in order.
+  claim result.steps.size == shown.steps().size
+  claim every index, step in shown.steps() { result.steps[index] == step_view(shown, index, step) }
+
   // A run is marked exactly when one of its steps is.
   claim result.mistimed == if result.steps.any(step => step.mistimed == true) { true } else { none }
 
   Run { plan_id, status, started_at, pause_ms, .. } = shown
-  steps = List.filled_by(shown.steps.size, index => step_view(shown, index))
+  planned = shown.steps()
+  steps = List.filled_by(planned.size, index => step_view(shown, index, planned[index]))
   mistimed = mark_if(steps.any(step => step.mistimed == true))
   RunView { id, plan: plan_id, status, mistimed, started_at, pause_ms, steps }
 }
 
-fn step_view(shown: Run, index: Int) -> StepView {
-  claim result.name == shown.steps[index].name and result.ms == shown.steps[index].ms
+fn step_view(shown: Run, index: Size, step: Step) -> StepView {
+  claim result.name == step.name and result.ms == step.ms
 
   // A step shows just the light that was recorded for it.
   claim if shown.exposures.get(index) is some(ended) {
@@ -79,7 +85,6 @@ fn step_view(shown: Run, index: Int) -> StepView {
     result.mistimed is none
   }
 
-  step = shown.steps[index]
   planned = StepView { name: step.name, stops: step.stops, ms: step.ms, status: "not_started" }
   if index == shown.exposures.size and shown.is_lit {
     if shown.status is :running { return StepView { ..planned, status: "lit" } }
@@ -104,7 +109,7 @@ data NewRun is Json { plan: Text, pause_ms: PauseMs = 5000 }
 fn start(_: Anyone<NoLimit>, request: Request, new: NewRun) -> Response {
   if http.is_stopping() { fail error.new(503, code: "shutting_down") }
   database.write(request, rules.no_caller(), (state, tx) => {
-    steps = error.found(state.plans.get(new.plan)).steps
+    areas = error.found(state.plans.get(new.plan)).areas
     if state.current_run() is not none {
       fail error.conflict("Another run is under way.", code: "busy")
     }
@@ -117,7 +122,7 @@ fn start(_: Anyone<NoLimit>, request: Request, new: NewRun) -> Response {
     }
 
     id = tx.new_id()
-    started = Run { plan_id: new.plan, started_at: tx.now, pause_ms: new.pause_ms, steps }
+    started = Run { plan_id: new.plan, started_at: tx.now, pause_ms: new.pause_ms, areas }
     state.runs.insert(id, started)
     Accepted(view(id, started)).respond()
   })

@@ -5,9 +5,9 @@ import ./timing { ExposureMs }
 
 // Returns the marks of a saved run that has one step, and of that step.
 fn marks(ms: ExposureMs, ending: Ending, light: Light) -> (Bool?, Bool?) {
-  steps: List<plan.Step> = [plan.Step { name: "base", stops: Stops { twelfths: 0 }, ms }]
+  areas: List<plan.Area> = [plan.Area { name: "base", stops: Stops { twelfths: 0 }, ms }]
   exposures: List<Exposure> = [Exposure { ending, light }]
-  shown = view("r", Run { plan_id: "p", started_at: Moment.epoch(), pause_ms: 0, steps, exposures })
+  shown = view("r", Run { plan_id: "p", started_at: Moment.epoch(), pause_ms: 0, areas, exposures })
   (shown.mistimed, shown.steps[0].mistimed)
 }
 

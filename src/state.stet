@@ -80,7 +80,7 @@ pub State is saved_state.Stored {
       if old_run is not none { return true }
       started = new_run else return true
       plans.get(started.plan_id) is some(source)
-        and started.steps == source.steps
+        and started.areas == source.areas
         and started.exposures.is_empty()
     })
 

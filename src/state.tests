@@ -3,8 +3,8 @@ import ./stops
 
 fn run_with(least_ms: [Int], status: run.Status = :running) -> Run {
   exposures = least_ms.map(ms => Exposure { ending: :relay_failed, light: :at_least(ms) })
-  steps = List.filled(3, plan.Step { name: "sky", stops: stops.Stops { twelfths: 0 }, ms: 9 })
-  Run { plan_id: "p", started_at: Moment.epoch(), pause_ms: 0, steps, exposures, status }
+  areas = List.filled(3, plan.Area { name: "sky", stops: stops.Stops { twelfths: 0 }, ms: 9 })
+  Run { plan_id: "p", started_at: Moment.epoch(), pause_ms: 0, areas, exposures, status }
 }
 
 // Returns the rule that a change to this state breaks.
@@ -35,7 +35,7 @@ test "a recorded exposure is never changed or lost" {
   expect may_become(run_with([1]), run_with([1, 2], :completed))
   expect not may_become(run_with([1]), run_with([2, 1]))
   expect not may_become(run_with([1]), run_with([]))
-  expect not may_become(run_with([1]), Run { ..run_with([1]), steps: run_with([]).steps[..1] })
+  expect not may_become(run_with([1]), Run { ..run_with([1]), areas: run_with([]).areas[..1] })
   expect not may_become(run_with([1]), none)
 }
 
@@ -68,7 +68,7 @@ fn ready_to_start() -> (State, Run) {
   var state = state_with(run_with([], :stopped))
   planned = plan.for_print(9, [plan.Offset { region: "sky", stops: stops.Stops { twelfths: 12 } }])
   state.plans.insert("p", planned)
-  (state, Run { ..run_with([]), steps: planned.steps })
+  (state, Run { ..run_with([]), areas: planned.areas })
 }
 
 test "a run starts with its plan's steps, and none of them exposed" {
@@ -77,8 +77,8 @@ test "a run starts with its plan's steps, and none of them exposed" {
 
   bad = [
     Run { ..good, plan_id: "missing" },
-    Run { ..good, steps: good.steps[..1] },
-    Run { ..good, steps: good.steps.reversed() },
+    Run { ..good, areas: good.areas[..1] },
+    Run { ..good, areas: good.areas.reversed() },
     Run { ..good, exposures: run_with([1]).exposures },
   ]
 

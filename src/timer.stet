@@ -117,7 +117,7 @@ fn wait_for(test: pure fn(State) -> Bool) -> Bool {
 fn expose_steps(enlarger: Relay, id: Str, current: Run) -> Ending {
   // The nth exposure lasts the nth step's time, and only follows ones that completed.
   claim before lamp.expose(_, time) {
-    current.steps.get(lamp.expose.calls.size) is some(next) and time == Duration.from_ms(next.ms)
+    current.steps().get(lamp.expose.calls.size) is some(next) and time == Duration.from_ms(next.ms)
   }
 
   claim before lamp.expose(_, _) {
@@ -136,16 +136,16 @@ fn expose_steps(enlarger: Relay, id: Str, current: Run) -> Ending {
   claim before log_exposure(_, index, step, logged) {
     last lamp.expose(_, _) returned logged
       and index + 1 == lamp.expose.calls.size
-      and current.steps.get(index) == step
+      and current.steps().get(index) == step
   }
 
   claim if succeeds {
     (result is :completed)
-      == (lamp.expose.calls.size == current.steps.size
+      == (lamp.expose.calls.size == current.steps().size
         and every lamp.expose(_, _) returned done { done.ending is :completed })
   }
 
-  for index, step in current.steps {
+  for index, step in current.steps() {
     if index > 0 { _ = tasks.sleep(Duration.from_ms(current.pause_ms)) }
     if tasks.is_canceled() { return :cut_short }
     save_begun(id, index)

@@ -39,9 +39,9 @@ test "a relay's steady delay doesn't change an exposure" {
   })
 }
 
-type Area = sky | sea | face  // With only three, offsets often share a region.
+type Place = sky | sea | face  // With only three, offsets often share a region.
 type Nudge = Int where -12 <= it <= 12
-type Nudges = List<(Area, Nudge)> where it.size <= 6
+type Nudges = List<(Place, Nudge)> where it.size <= 6
 type BaseMs = Int where 100 <= it <= 20_000
 
 // This goes from the text that a printer sends to the relay, against floating point.
