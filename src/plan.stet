@@ -3,6 +3,7 @@ part proofs/plan
 
 import json { Json }
 import server/store
+import ./layers { Layer }
 import ./stops { Stops }
 import ./timing {
   ExposureMs, Twelfths, is_in_range, is_step_time, max_ms, rounds_to_at_least, step_time,
@@ -22,8 +23,8 @@ pub data Offset is Json { region: Region, stops: Stops }
 // A patch of a strip, or a print's base or region. `ms` is its total light.
 pub data Area { name: Text, stops: Stops, ms: ExposureMs }
 
-// One burn of the lamp. Steps aren't stored, since they follow from the areas.
-pub data Step { name: Text, stops: Stops, ms: ExposureMs }
+// One burn of the lamp, as it's shown. It has an `action` if it's a layer, and otherwise `stops`.
+pub data Step { action: Text? = none, name: Text, stops: Stops? = none, ms: ExposureMs }
 
 pub type PatchCount = Int where 1 <= it <= 100
 
@@ -33,17 +34,26 @@ pub data Strip is Json {
   first: Stops = Stops { twelfths: 0 },
   interval: Stops,
   patches: PatchCount,
+  layered: Bool = false,
 }
 
 // A print keeps its offsets, so that its areas can be worked out afresh when one is added.
 pub type Kind = print(List<Offset>) | strip
 
-pub data Plan { base_ms: ExposureMs, kind: Kind, areas: List<Area> }
+pub data Plan { base_ms: ExposureMs, kind: Kind, areas: List<Area>, layers: List<Layer>? = none }
 pub Plan is store.Row { areas as "steps" }
 
-// Each area has a step of its own, with the rest of the sheet masked.
-pub fn steps_of(areas: [Area]) -> List<Step> {
+// Without layers, each area has a step of its own, with the rest of the sheet masked.
+pub fn steps_of(areas: [Area], layered: List<Layer>?) -> List<Step> {
+  if layered is some(all) { return all.map(layer => layer_step(areas, layer)) }
   areas.map(area => Step { name: area.name, stops: area.stops, ms: area.ms })
+}
+
+fn layer_step(areas: [Area], layer: Layer) -> Step {
+  match layer.action {
+    :expose => Step { action: "expose", name: "sheet", ms: layer.ms }
+    :cover(at) => Step { action: "cover", name: areas[at].name, ms: layer.ms }
+  }
 }
 
 pub type Refusal = time_out_of_range | too_many_offsets | not_increasing | not_a_print
@@ -160,7 +170,8 @@ pub fn for_strip(strip: Strip) -> Plan {
     areas.push(area)
   }
 
-  Plan { base_ms: strip.base_ms, kind: :strip, areas }
+  layered = if strip.layered { layers.for_strip(areas) } else { none }
+  Plan { base_ms: strip.base_ms, kind: :strip, areas, layers: layered }
 }
 
 fn area_names(offsets: [Offset]) -> List<Text> {

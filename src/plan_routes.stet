@@ -5,7 +5,7 @@ import server/http { Anyone, Created, NoLimit, Reply, Request, Response }
 import server/rules
 import server/verbs { Verbs }
 import ./paging { Page, Wanted }
-import ./plan { Offset, Plan, Refusal, Step, Strip }
+import ./plan { Area, Offset, Plan, Refusal, Step, Strip }
 import ./state { State, database }
 import ./timing { ExposureMs }
 
@@ -23,21 +23,26 @@ pub fn add_routes(edit router: http.Router<()>) {
   router.read("GET /plans/:id", show)
 }
 
+// `layered` is either true or left out, and `areas` goes with it.
 data PlanView is Json {
   id: Text,
   kind: Text,
+  layered: Bool? = none,
   base_ms: Int,
   offsets: List<Offset>?,
+  areas: List<Area>? = none,
   steps: List<Step>,
 }
 
 fn view(id: Str, shown: Plan) -> PlanView {
-  Plan { base_ms, kind, areas } = shown
-  steps = plan.steps_of(areas)
-  match kind {
+  Plan { base_ms, kind, areas, layers } = shown
+  steps = plan.steps_of(areas, layers)
+  plain = match kind {
     :print(offsets) => PlanView { id, kind: "print", base_ms, offsets, steps }
     :strip => PlanView { id, kind: "strip", base_ms, offsets: none, steps }
   }
+
+  if layers is none { plain } else { PlanView { ..plain, layered: true, areas } }
 }
 
 fn refused(why: Refusal) -> error.Error {

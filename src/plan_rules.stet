@@ -5,7 +5,7 @@ import ./timing { has_time }
 
 // Whether the plan has the steps that its base and its offsets call for.
 pub fn has_right_steps(saved: Plan) -> Bool {
-  Plan { base_ms, kind, areas } = saved
+  Plan { base_ms, kind, areas, .. } = saved
   if areas.is_empty() { return false }
   if not areas.all(area => has_time(base_ms, area.stops.twelfths, area.ms)) { return false }
   match kind {

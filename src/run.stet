@@ -1,6 +1,7 @@
 // The record of one sheet of paper being exposed.
 import server/store
 import ./lamp { Exposure }
+import ./layers { Layer }
 import ./plan { Area, Step }
 
 // A run is `interrupted` if the service crashed during it, or couldn't save its progress. If it's
@@ -19,11 +20,12 @@ pub data Run {
   is_lit: Bool = false,            // Whether the lamp may be burning for the next step.
   is_stop_wanted: Bool = false,    // Unused. Without it, older releases couldn't open the data.
   status: Status = :running,
+  layers: List<Layer>? = none,  // A copy too, if the plan is layered.
 }
 
 pub Run is store.Row { areas as "steps" }
 
-pub fn Run.steps(self) -> List<Step> { plan.steps_of(@areas) }
+pub fn Run.steps(self) -> List<Step> { plan.steps_of(@areas, @layers) }
 
 // Notes that the lamp is about to be lit for the step at `index`, which has to be the next one.
 pub fn Run.begin_step(edit self, index: Int) {
@@ -62,5 +64,6 @@ pub fn Run.follows(self, was: Run) -> Bool {
     and @started_at == was.started_at
     and @pause_ms == was.pause_ms
     and @areas == was.areas
+    and @layers == was.layers
     and @exposures.first_items(was.exposures.size) == was.exposures[..]
 }

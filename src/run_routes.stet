@@ -6,7 +6,7 @@ import server/rules
 import server/store
 import server/verbs { Verbs }
 import ./paging { Page, Wanted }
-import ./plan { Step }
+import ./plan { Plan, Step }
 import ./relay
 import ./run { PauseMs, Run, Status, is_mistimed }
 import ./state { database }
@@ -23,6 +23,7 @@ pub fn add_routes(edit router: http.Router<()>) {
 data RunView is Json {
   id: Text,
   plan: Text,
+  layered: Bool? = none,
   status: Status,
   mistimed: Bool? = none,
   started_at: Moment,
@@ -31,10 +32,11 @@ data RunView is Json {
 }
 
 // A step that has ended has either `burned_ms` and `margin_ms`, or `at_least_ms`. Here and in
-// a run, `mistimed` is either true or left out.
+// a run, `mistimed` is either true or left out, and so is a run's `layered`.
 data StepView is Json {
+  action: Text?,
   name: Text,
-  stops: Stops,
+  stops: Stops?,
   ms: Int,
   status: Text,
   burned_ms: Int? = none,
@@ -55,11 +57,12 @@ fn view(id: Str, shown: Run) -> RunView {
   planned = shown.steps()
   steps = List.filled_by(planned.size, index => step_view(shown, index, planned[index]))
   mistimed = mark_if(steps.any(step => step.mistimed == true))
-  RunView { id, plan: plan_id, status, mistimed, started_at, pause_ms, steps }
+  layered = mark_if(shown.layers is not none)
+  RunView { id, plan: plan_id, layered, status, mistimed, started_at, pause_ms, steps }
 }
 
 fn step_view(shown: Run, index: Size, step: Step) -> StepView {
-  claim result.name == step.name and result.ms == step.ms
+  claim result.action == step.action and result.name == step.name and result.ms == step.ms
 
   // A step shows just the light that was recorded for it.
   claim if shown.exposures.get(index) is some(ended) {
@@ -85,7 +88,8 @@ fn step_view(shown: Run, index: Size, step: Step) -> StepView {
     result.mistimed is none
   }
 
-  planned = StepView { name: step.name, stops: step.stops, ms: step.ms, status: "not_started" }
+  Step { action, name, stops, ms: planned_ms } = step
+  planned = StepView { action, name, stops, ms: planned_ms, status: "not_started" }
   if index == shown.exposures.size and shown.is_lit {
     if shown.status is :running { return StepView { ..planned, status: "lit" } }
     return StepView { ..planned, status: "interrupted", at_least_ms: 0 }
@@ -109,7 +113,7 @@ data NewRun is Json { plan: Text, pause_ms: PauseMs = 5000 }
 fn start(_: Anyone<NoLimit>, request: Request, new: NewRun) -> Response {
   if http.is_stopping() { fail error.new(503, code: "shutting_down") }
   database.write(request, rules.no_caller(), (state, tx) => {
-    areas = error.found(state.plans.get(new.plan)).areas
+    Plan { areas, layers, .. } = error.found(state.plans.get(new.plan))
     if state.current_run() is not none {
       fail error.conflict("Another run is under way.", code: "busy")
     }
@@ -122,7 +126,7 @@ fn start(_: Anyone<NoLimit>, request: Request, new: NewRun) -> Response {
     }
 
     id = tx.new_id()
-    started = Run { plan_id: new.plan, started_at: tx.now, pause_ms: new.pause_ms, areas }
+    started = Run { plan_id: new.plan, started_at: tx.now, pause_ms: new.pause_ms, areas, layers }
     state.runs.insert(id, started)
     Accepted(view(id, started)).respond()
   })

@@ -81,6 +81,7 @@ pub State is saved_state.Stored {
       started = new_run else return true
       plans.get(started.plan_id) is some(source)
         and started.areas == source.areas
+        and started.layers == source.layers
         and started.exposures.is_empty()
     })
 

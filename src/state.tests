@@ -1,4 +1,5 @@
 import ./lamp { Exposure }
+import ./layers { Layer }
 import ./stops
 
 fn run_with(least_ms: [Int], status: run.Status = :running) -> Run {
@@ -44,6 +45,22 @@ test "a run that has ended stays as it is" {
   expect not may_become(run_with([1], :terminated), run_with([1, 2], :terminated))
 }
 
+const one_layer: List<Layer> = [Layer { action: :expose, ms: 9 }]
+
+test "a run keeps its layers, or stays without any" {
+  plain = run_with([1])
+  layered = Run { ..plain, layers: one_layer }
+  expect may_become(layered, Run { ..layered, status: :completed })
+  expect not may_become(plain, layered) and not may_become(layered, plain)
+  expect not may_become(layered, Run { ..layered, layers: one_layer + one_layer })
+}
+
+test "a layered run has no more exposures than layers, however many areas it has" {
+  was = Run { ..run_with([1]), layers: one_layer }
+  expect broken_by(state_with(was), state => state.runs.put("r", Run { ..was, is_lit: true }))
+    == "a run has no more exposures than steps"
+}
+
 test "a run keeps its plan, its start and its pause" {
   was = run_with([1])
   expect not may_become(was, Run { ..was, plan_id: "other" })
@@ -79,6 +96,7 @@ test "a run starts with its plan's steps, and none of them exposed" {
     Run { ..good, plan_id: "missing" },
     Run { ..good, areas: good.areas[..1] },
     Run { ..good, areas: good.areas.reversed() },
+    Run { ..good, layers: one_layer },
     Run { ..good, exposures: run_with([1]).exposures },
   ]
 

@@ -198,6 +198,7 @@ fn log_exposure(id: Str, index: Int, step: Step, exposure: Exposure) {
     ("name", "{step.name}"),
     ("status", "{exposure.ending}"),
   ]
+  if step.action is some(action) { fields.push(("action", "{action}")) }
   has_missed = is_mistimed(step, exposure)
   if has_missed { fields.push(("mistimed", "true")) }
   is_good = exposure.ending is :completed and not has_missed
