@@ -73,6 +73,11 @@ pub fn add_plan(path: Str, body: Str) -> Text {
   reply.text_at("id")
 }
 
+pub fn add_offset(id: Str, region: Str, stops: Str) -> Reply {
+  body = json.object().put("region", region).put("stops", stops).finish()
+  anonymous().post("/plans/{id}/offsets", body)
+}
+
 pub fn post_run(plan_id: Str) -> Reply {
   anonymous().post("/runs", json.object().put("plan", plan_id).put("pause_ms", 1000).finish())
 }

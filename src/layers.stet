@@ -3,7 +3,7 @@ import ./plan { Area }
 import ./timing { ExposureMs }
 
 // What the printer does during a step. A number is the index of an area.
-pub type Action = expose | cover(Size)
+pub type Action = expose | cover(Size) | dodge(Size) | burn(Size)
 
 pub data Layer { action: Action, ms: ExposureMs }
 
@@ -13,4 +13,31 @@ pub fn for_strip(patches: [Area]) -> List<Layer> {
     if at == 0 { return Layer { action: :expose, ms: patches[0].ms } }
     Layer { action: :cover(at - 1), ms: patches[at].ms - patches[at - 1].ms }
   })
+}
+
+// Exposes the sheet, then dodges each region that's under the base, and then burns each that's over
+// it. The first area is the base. Returns none if the dodges don't fit in it.
+pub fn for_print(areas: [Area]) -> List<Layer>? {
+  base_ms = areas[0].ms
+  dodged_ms = areas.sum(area => max(base_ms - area.ms, 0))
+  if dodged_ms > base_ms { return none }
+
+  var layers = List<Layer>()
+  if dodged_ms < base_ms {
+    layers.push(Layer { action: :expose, ms: base_ms - dodged_ms })
+  }
+
+  for at, area in areas {
+    if area.ms < base_ms {
+      layers.push(Layer { action: :dodge(at), ms: base_ms - area.ms })
+    }
+  }
+
+  for at, area in areas {
+    if area.ms > base_ms {
+      layers.push(Layer { action: :burn(at), ms: area.ms - base_ms })
+    }
+  }
+
+  layers
 }

@@ -1,15 +1,9 @@
 // Scenes about plans. Those about the enlarger are in timer.tests.
-import json
 import tasks
 import server/scenarios { Reply, anonymous, kill, start }
-import ./darkroom { add_plan, post_run, with_server }
+import ./darkroom { add_offset, add_plan, post_run, with_server }
 
 with scenarios
-
-fn add_offset(id: Str, region: Str, stops: Str) -> Reply {
-  body = json.object().put("region", region).put("stops", stops).finish()
-  anonymous().post("/plans/{id}/offsets", body)
-}
 
 test "a print is planned an offset at a time, and survives a crash" {
   with_server(() => {

@@ -53,10 +53,17 @@ fn layer_step(areas: [Area], layer: Layer) -> Step {
   match layer.action {
     :expose => Step { action: "expose", name: "sheet", ms: layer.ms }
     :cover(at) => Step { action: "cover", name: areas[at].name, ms: layer.ms }
+    :dodge(at) => Step { action: "dodge", name: areas[at].name, ms: layer.ms }
+    :burn(at) => Step { action: "burn", name: areas[at].name, ms: layer.ms }
   }
 }
 
-pub type Refusal = time_out_of_range | too_many_offsets | not_increasing | not_a_print
+pub type Refusal =
+  | time_out_of_range
+  | too_many_offsets
+  | not_increasing
+  | not_a_print
+  | dodges_too_long
 
 // All that was added to one region, in twelfths of a stop.
 spec fn added_to(offsets: [Offset], name: Str) -> Int {
@@ -112,14 +119,30 @@ pub fn for_print(base_ms: ExposureMs, offsets: [Offset]) -> Plan {
   Plan { base_ms, kind: :print(offsets), areas }
 }
 
+// Plans the same areas, and then the layers that build them up.
+pub fn for_layered_print(base_ms: ExposureMs, offsets: [Offset]) -> Plan {
+  plain = for_print(base_ms, offsets)
+  Plan { ..plain, layers: layers.for_print(plain.areas) else fail Refusal.dodges_too_long }
+}
+
 pub fn Plan.with_offset(self, offset: Offset) -> Plan {
-  claim succeeds == (@kind is :print(offsets) and for_print(@base_ms, offsets + [offset]) succeeds)
-  claim if succeeds {
-    @kind is :print(offsets) and result == for_print(@base_ms, offsets + [offset])
+  // It's the print that all its offsets would have made at once, layered if it was before.
+  claim if @kind is :print(offsets) {
+    all = offsets + [offset]
+    if @layers is none {
+      succeeds == for_print(@base_ms, all) succeeds
+        and if succeeds { result == for_print(@base_ms, all) }
+    } else {
+      succeeds == for_layered_print(@base_ms, all) succeeds
+        and if succeeds { result == for_layered_print(@base_ms, all) }
+    }
+  } else {
+    fails
   }
 
   :print(offsets) = @kind else fail Refusal.not_a_print
-  for_print(@base_ms, offsets + [offset])
+  all = offsets + [offset]
+  if @layers is none { for_print(@base_ms, all) } else { for_layered_print(@base_ms, all) }
 }
 
 // Whether a strip goes up, from a first patch of 18 ms or more to a last one of a day or less.

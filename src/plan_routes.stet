@@ -52,6 +52,7 @@ fn refused(why: Refusal) -> error.Error {
       error.new(422, "A print can have {plan.max_offsets} offsets.", code: "{why}")
     :not_increasing => error.new(422, "Each patch has to last longer than the last.", code: "{why}")
     :not_a_print => error.conflict("Only a print has burns and dodges.", code: "{why}")
+    :dodges_too_long => error.new(422, "The dodges have to fit in the base's time.", code: "{why}")
   }
 }
 
@@ -61,12 +62,16 @@ fn add_strip(_: Anyone<NoLimit>, request: Request, strip: Strip) -> Response {
   })
 }
 
-data NewPrint is Json { base_ms: ExposureMs, offsets: List<Offset> = [] }
+data NewPrint is Json { base_ms: ExposureMs, offsets: List<Offset> = [], layered: Bool = false }
+
+fn NewPrint.planned(self) -> Plan {
+  if @layered { return plan.for_layered_print(@base_ms, @offsets) }
+  plan.for_print(@base_ms, @offsets)
+}
 
 fn add_print(_: Anyone<NoLimit>, request: Request, new: NewPrint) -> Response {
   database.write(request, rules.no_caller(), (state, tx) => {
-    planned = plan.for_print(new.base_ms, new.offsets) catch why { fail refused(why) }
-    add(edit state, tx.new_id(), planned)
+    add(edit state, tx.new_id(), new.planned() catch why { fail refused(why) })
   })
 }
 
