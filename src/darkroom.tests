@@ -3,8 +3,8 @@ import fake_net { Network }
 import json
 import sim
 import server/scenarios {
-  FakeResponse, HostProcess, PeerRequest, Peers, Reply, anonymous, becomes_true, peer_address,
-  start_command,
+  FakeResponse, HostProcess, PeerRequest, Peers, Reply, anonymous, becomes_true, checkpoint,
+  peer_address, start_command, wait,
 }
 import ./main
 
@@ -36,6 +36,8 @@ pub FakeRelay is Peers {
     }
   }
 }
+
+with Peers = FakeRelay {}
 
 pub fn with_server(scene: fn()) {
   scenarios.run(main.main, settings: ["RELAY_URL={peer_address("relay")}"], scene)
@@ -94,6 +96,20 @@ pub fn start_print() -> Text {
   reply = post_run(add_print())
   expect reply.status() == 202
   reply.text_at("id")
+}
+
+// Waits until the lamp has been burning this long for a step, counting from 0.
+pub fn wait_into_step(index: Int, time: Duration) {
+  // `becomes_true` looks less and less often, so it can overshoot a short time.
+  for _ in 0..200 {
+    if Peers.burns_ms.size == index and Peers.lit_at is some(lit_at) {
+      return wait(lit_at + time - Moment.from_ms(checkpoint().at))
+    }
+
+    wait(50ms)
+  }
+
+  panic("that step wasn't lit within 10 s")
 }
 
 pub fn record_of(id: Str) -> Reply { anonymous().get("/runs/{id}") }

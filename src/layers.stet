@@ -5,6 +5,16 @@ import ./timing { ExposureMs }
 // What the printer does during a step. A number is the index of an area.
 pub type Action = expose | cover(Size) | dodge(Size) | burn(Size)
 
+// Whether the step lights the area at this index. Patches that were covered earlier stay covered.
+pub fn Action.lights(self, area: Int) -> Bool {
+  match self {
+    :expose => true
+    :cover(patch) => area > patch
+    :dodge(region) => area != region
+    :burn(region) => area == region
+  }
+}
+
 pub data Layer { action: Action, ms: ExposureMs }
 
 // Exposes the sheet for the first patch's total, and then covers one more patch for each step.

@@ -34,3 +34,24 @@ pub fn measure(on: Window, off: Window) -> Measurement {
   error = max(longest - 1000 * burned_ms, 1000 * burned_ms - shortest)
   Measurement { burned_ms, margin_ms: error.ceil_div(1000) }
 }
+
+pub const unlit = Light.measured(Measurement { burned_ms: 0, margin_ms: 0 })
+
+// Adds up the light of several exposures. If any of them wasn't measured, nor is the total.
+pub fn total(parts: [Light]) -> Light {
+  if parts.any(part => part is :at_least(_)) {
+    return :at_least(parts.sum(part => part.least_ms()))
+  }
+
+  :measured(Measurement {
+    burned_ms: parts.sum(part => if part is :measured(found) { found.burned_ms } else { 0 }),
+    margin_ms: parts.sum(part => if part is :measured(found) { found.margin_ms } else { 0 }),
+  })
+}
+
+fn Light.least_ms(self) -> Int {
+  match self {
+    :measured(found) => max(found.burned_ms - found.margin_ms, 0)
+    :at_least(ms) => ms
+  }
+}

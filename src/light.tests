@@ -21,3 +21,17 @@ test "the time is rounded to the nearest millisecond" {
   expect measured((0s, 0s), (1499us, 1499us)) == (1, 1)
   expect measured((0s, 0s), (1500us, 1500us)) == (2, 1)
 }
+
+fn burned(burned_ms: Int, margin_ms: Int) -> Light {
+  :measured(Measurement { burned_ms, margin_ms })
+}
+
+test "measured times add up, and so do their margins" {
+  expect total([]) == burned(0, 0)
+  expect total([burned(1415, 2), burned(587, 2)]) == burned(2002, 4)
+}
+
+test "with a time that wasn't measured, the total is only what's certain" {
+  expect total([burned(1415, 2), burned(587, 2), :at_least(0)]) == :at_least(1998)
+  expect total([burned(100, 2), burned(1, 5), :at_least(30)]) == :at_least(128)
+}

@@ -2,6 +2,7 @@
 import server/store
 import ./lamp { Exposure }
 import ./layers { Layer }
+import ./light { Light }
 import ./plan { Area, Step }
 
 // A run is `interrupted` if the service crashed during it, or couldn't save its progress. If it's
@@ -41,6 +42,25 @@ pub fn Run.record(edit self, exposure: Exposure) {
 
   @exposures.push(exposure)
   @is_lit = false
+}
+
+// Returns the light that the step at `index` gave, or none if it hasn't ended.
+pub fn Run.light_from(self, index: Int) -> Light? {
+  if @exposures.get(index) is some(ended) { return ended.light }
+  is_interrupted = index == @exposures.size and @is_lit and @status is not :running
+  if is_interrupted { :at_least(0) } else { none }
+}
+
+// Returns the light that the area at index `area` has had so far, in a layered run.
+pub fn Run.light_on(self, area: Int) -> Light {
+  layered = @layers else panic("only a layered run shows its areas")
+  light.total(List.filled_by(layered.size, index => {
+    if layered[index].action.lights(area) {
+      @light_from(index) else light.unlit
+    } else {
+      light.unlit
+    }
+  }))
 }
 
 // Whether a step completed, but missed its time by over 50 ms and by over 5%. This isn't stored,

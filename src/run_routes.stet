@@ -5,8 +5,9 @@ import server/http { Accepted, Anyone, NoLimit, Reply, Request, Response }
 import server/rules
 import server/store
 import server/verbs { Verbs }
+import ./light { Light }
 import ./paging { Page, Wanted }
-import ./plan { Plan, Step }
+import ./plan { Area, Plan, Step }
 import ./relay
 import ./run { PauseMs, Run, Status, is_mistimed }
 import ./state { database }
@@ -28,7 +29,18 @@ data RunView is Json {
   mistimed: Bool? = none,
   started_at: Moment,
   pause_ms: Int,
+  areas: List<AreaView>? = none,
   steps: List<StepView>,
+}
+
+// An area of a layered run has either `burned_ms` and `margin_ms`, or `at_least_ms`.
+data AreaView is Json {
+  name: Text,
+  stops: Stops,
+  ms: Int,
+  burned_ms: Int? = none,
+  margin_ms: Int? = none,
+  at_least_ms: Int? = none,
 }
 
 // A step that has ended has either `burned_ms` and `margin_ms`, or `at_least_ms`. Here and in
@@ -57,8 +69,23 @@ fn view(id: Str, shown: Run) -> RunView {
   planned = shown.steps()
   steps = List.filled_by(planned.size, index => step_view(shown, index, planned[index]))
   mistimed = mark_if(steps.any(step => step.mistimed == true))
-  layered = mark_if(shown.layers is not none)
-  RunView { id, plan: plan_id, layered, status, mistimed, started_at, pause_ms, steps }
+  plain = RunView { id, plan: plan_id, status, mistimed, started_at, pause_ms, steps }
+  if shown.layers is none { return plain }
+
+  areas = List.filled_by(shown.areas.size, at => area_view(shown.areas[at], shown.light_on(at)))
+  RunView { ..plain, layered: true, areas }
+}
+
+fn area_view(area: Area, so_far: Light) -> AreaView {
+  planned = AreaView { name: area.name, stops: area.stops, ms: area.ms }
+  match so_far {
+    :measured(found) => AreaView {
+      ..planned,
+      burned_ms: found.burned_ms,
+      margin_ms: found.margin_ms,
+    }
+    :at_least(ms) => AreaView { ..planned, at_least_ms: ms }
+  }
 }
 
 fn step_view(shown: Run, index: Size, step: Step) -> StepView {

@@ -4,8 +4,8 @@ import server/scenarios {
   set_peer, wait,
 }
 import ./darkroom {
-  FakeRelay, add_plan, add_print, record_of, start_print, statuses, post_run, with_exact_times,
-  with_server,
+  FakeRelay, add_plan, add_print, record_of, start_print, statuses, post_run, wait_into_step,
+  with_exact_times, with_server,
 }
 
 with scenarios, Peers = FakeRelay {}
@@ -109,13 +109,6 @@ test "a run needs a plan" {
   with_server(() => {
     expect post_run("missing").status() == 404 and record_of("missing").status() == 404
   })
-}
-
-// Waits until the lamp has been burning this long for a step, counting from 0.
-fn wait_into_step(index: Int, time: Duration) {
-  expect becomes_true(10s, () => Peers.burns_ms.size == index and Peers.lit_at is not none)
-  lit_at = Peers.lit_at else panic("it's lit")
-  wait(lit_at + time - Moment.from_ms(checkpoint().at))
 }
 
 test "SIGTERM puts the lamp out, and the log and the record say how long it burned" {
