@@ -1,5 +1,6 @@
 // What has to be true of every plan that's saved. This doesn't use the code that makes plans, so
 // that a slip there isn't repeated here.
+import ./layers { Layer }
 import ./plan { Area, Offset, Plan }
 import ./timing { has_time }
 
@@ -36,9 +37,21 @@ fn has_totals_of(offsets: [Offset], areas: [Area]) -> Bool {
   })
 }
 
+// Whether the layers that light each area add up to its total, if the plan has layers.
+pub fn has_right_layers(saved: Plan) -> Bool {
+  layered = saved.layers else return true
+  every at, area in saved.areas { planned_light(layered, at) == area.ms }
+}
+
+fn planned_light(layered: [Layer], area: Int) -> Int {
+  layered.sum(layer => if layer.action.lights(area) { layer.ms } else { 0 })
+}
+
 // Whether `now` is the plan `was`, with nothing changed but that a print may have gained offsets.
 pub fn only_gains_offsets(was: Plan, now: Plan) -> Bool {
   :print(earlier) = was.kind else return now == was
   :print(offsets) = now.kind else return false
-  now.base_ms == was.base_ms and offsets.first_items(earlier.size) == earlier[..]
+  now.base_ms == was.base_ms
+    and (now.layers is none) == (was.layers is none)
+    and offsets.first_items(earlier.size) == earlier[..]
 }

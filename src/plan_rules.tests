@@ -1,12 +1,14 @@
 // Each rule has to refuse a bad change to the stored plans, since one that allowed everything would
 // be proved too.
 import server/saved_state
+import ./layers { Action }
 import ./plan { Strip }
 import ./state { State }
 import ./stops { Stops }
 import ./timing { ExposureMs, Twelfths }
 
 const wrong_steps = "a plan's steps match its base and offsets"
+const wrong_layers = "a plan's layers add up to each area's total"
 const rewritten = "a plan only ever gains offsets"
 
 // Returns the rule that's broken if a plan is added, replaced or removed.
@@ -79,4 +81,42 @@ test "a plan is never removed, and keeps its base and its offsets" {
   expect broken_by(print, plan.for_print(1000, [dodge, burn])) == rewritten
   expect broken_by(print, strip) == rewritten and broken_by(strip, print) == rewritten
   expect broken_by(strip, strip_with([area("patch 1", 12, 2000)])) == rewritten
+}
+
+fn with_layers(plain: Plan, steps: [(Action, ExposureMs)]) -> Plan {
+  Plan { ..plain, layers: steps.map(((action, ms)) => Layer { action, ms }) }
+}
+
+test "a saved print's layers add up to each area's total" {
+  print = plan.for_print(1000, [burn, dodge])  // The sky gets 1414 ms, and the face 500.
+  good = with_layers(print, [(:expose, 500), (:dodge(2), 500), (:burn(1), 414)])
+  expect broken_by(none, good) is none
+
+  bad: List<List<(Action, ExposureMs)>> = [
+    [],
+    [(:expose, 500), (:dodge(2), 500)],
+    [(:expose, 1000), (:dodge(2), 500), (:burn(1), 414)],
+    [(:expose, 500), (:dodge(2), 500), (:burn(1), 1414)],
+    [(:expose, 500), (:dodge(1), 500), (:burn(2), 414)],
+  ]
+
+  for steps in bad {
+    expect broken_by(none, with_layers(print, steps)) == wrong_layers
+  }
+
+  expect broken_by(good, good.with_offset(burn)) is none
+  expect broken_by(good, Plan { ..good.with_offset(burn), layers: good.layers }) == wrong_layers
+}
+
+test "a saved strip's layers add up to each patch's total" {
+  strip = strip_with([area("patch 1", 0, 1000), area("patch 2", 4, 1260)])
+  expect broken_by(none, with_layers(strip, [(:expose, 1000), (:cover(0), 260)])) is none
+  expect broken_by(none, with_layers(strip, [(:expose, 1000), (:cover(1), 260)])) == wrong_layers
+  expect broken_by(none, with_layers(strip, [(:expose, 1000), (:cover(0), 1260)])) == wrong_layers
+}
+
+test "a plan is layered, or not, for life" {
+  plain = each(plan.for_print(1000, []), strip_with([area("patch 1", 0, 1000)]))
+  layered = with_layers(plain, [(:expose, 1000)])
+  expect broken_by(plain, layered) == rewritten and broken_by(layered, plain) == rewritten
 }

@@ -60,6 +60,13 @@ pub State is saved_state.Stored {
     kept_steps = tx.keeps_rule("a plan's steps match its base and offsets", steps_are_right)
     proved require kept_steps
 
+    layers_are_right = plans.all_changes(before.plans, (_, _, new_plan) => {
+      plan_rules.has_right_layers(new_plan else return true)
+    })
+
+    kept_layers = tx.keeps_rule("a plan's layers add up to each area's total", layers_are_right)
+    proved require kept_layers
+
     only_gained = plans.all_changes(before.plans, (_, old_plan, new_plan) => {
       was = old_plan else return true
       new_plan is some(now) and plan_rules.only_gains_offsets(was, now)
