@@ -1,8 +1,8 @@
 // Scenes in which layered plans are run.
 import json
 import server/scenarios {
-  Checkpoint, Peers, Reply, anonymous, checkpoint, kill, power_loss, send_sigterm, set_peer, start,
-  wait,
+  Checkpoint, Peers, Reply, anonymous, checkpoint, kill, power_loss, send_sigterm, set_disk_fault,
+  set_peer, start, wait,
 }
 import ./darkroom {
   FakeRelay, add_offset, add_plan, post_run, record_of, statuses, wait_into_step, with_exact_times,
@@ -163,5 +163,119 @@ test "a layer that's shorter than the relay's answer is mistimed, and its patch 
     expect not shown.json_at("steps.0").contains("mistimed")
     expect light_in(shown) == ["patch 1 1000±300", "patch 2 1300±600"]
     expect not shown.json_at("areas").contains("mistimed")
+  })
+}
+
+// Returns how long the relay really lit an area, going by what the steps tell the printer to do.
+// `planned` has the run's areas and steps, and `burns_ms` has a time for each step that was lit.
+fn real_light(planned: json.Doc, area: Int, burns_ms: [Int]) -> Int {
+  name = planned.at("areas").item(area).at("name").text()
+  var total = 0, is_covered = false
+  for index, step in planned.at("steps").items() {
+    is_named = step.at("name").text() == name
+    is_lit = match step.at("action").text() {
+      "expose" => true
+      "dodge" => not is_named
+      "burn" => is_named
+      "cover" => {
+        is_covered = is_covered or is_named
+        not is_covered
+      }
+      else => panic("there's no other action")
+    }
+
+    if is_lit and index < burns_ms.size { total += burns_ms[index] }
+  }
+
+  total
+}
+
+// Checks each area's light against what the relay really did.
+fn expect_true_areas(id: Str) {
+  shown = json.parse(record_of(id).body)
+  expect shown.at("status").text() != "running"
+  for at, area in shown.at("areas").items() {
+    real_ms = real_light(shown, at, Peers.burns_ms)
+    if area.at("at_least_ms").opt_int() is some(least_ms) {
+      expect real_ms >= least_ms
+    } else {
+      expect (real_ms - area.at("burned_ms").int()).abs() <= area.at("margin_ms").int()
+    }
+  }
+}
+
+type Place = sky | face | rock | sheet  // A region may share the first step's name.
+type Nudge = Int where -12 <= it <= 12
+type Nudges = List<(Place, Nudge)> where it.size <= 6
+type BaseMs = Int where 100 <= it <= 5000
+
+fn rounded_total(base_ms: Int, twelfths: Int) -> Int {
+  (F64(base_ms) * F64(2).pow(F64(twelfths) / 12.0)).round().to_int() else panic("it fits")
+}
+
+// This goes from the text that a printer sends to the paper, against floating point.
+test "each area of any layered print gets base × 2^offset, unless a dodge was refused" (
+  base_ms: BaseMs,
+  nudges: Nudges,
+) {
+  with_exact_times(() => {
+    body = json.object().put("layered", true).put("base_ms", base_ms).finish()
+    plan_id = add_plan("/prints", body)
+    var totals = Map.of_pairs([("base", 0)])
+    for (place, twelfths) in nudges {
+      var wanted = copy totals
+      wanted.get_or_insert(place.name, 0) += twelfths
+      dodged_ms = wanted.values().sum(total => max(base_ms - rounded_total(base_ms, total), 0))
+      reply = add_offset(plan_id, place.name, "{twelfths}/12")
+      expect reply.status() == if dodged_ms > base_ms { 422 } else { 200 }
+      if dodged_ms <= base_ms { totals = wanted }
+    }
+
+    id = post_run(plan_id).text_at("id")
+    wait(10m)
+    shown = record_of(id)
+    expect shown.text_at("status") == "completed" and shown.int_at("areas.size") == totals.size
+    for at, total in totals.entry_list() {
+      ms = rounded_total(base_ms, total.value)
+      expect light_in(shown)[at] == "{total.key} {ms}±0"
+      expect real_light(json.parse(shown.body), at, Peers.burns_ms) == ms
+    }
+  })
+}
+
+// Its steps last 1000, 414, 586 and 828 ms.
+fn add_strip() -> Text {
+  add_plan("/strips", `{"layered":true,"base_ms":1000,"interval":"1/2","patches":4}`)
+}
+
+type Upset = stop | sigterm | crash | relay_down | disk_error
+type UpsetMs = Int where 0 <= it <= 4000
+
+test "however and whenever a layered run ends, each area's light is true" (
+  is_strip: Bool,
+  upset: Upset,
+  after_ms: UpsetMs,
+) {
+  with_exact_times(() => {
+    id = run_briskly(if is_strip { add_strip() } else { add_portrait() }).text_at("id")
+    wait(Duration.from_ms(after_ms))
+    match upset {
+      :stop => _ = anonymous().post("/runs/{id}/stop", "")
+      :sigterm => start([])
+      :crash => {
+        kill()
+        wait(1s)
+        start([])
+      }
+      :relay_down => set_peer("relay", :down, optional: true)
+      :disk_error => set_disk_fault(:error, optional: true)
+    }
+
+    wait(8s)
+    set_peer("relay", :ok)
+    set_disk_fault(:ok)
+    wait(5s)
+    expect Peers.lit_at is none
+    expect_true_areas(id)
   })
 }
