@@ -3,7 +3,8 @@ part proofs/plan
 
 import json { Json }
 import server/store
-import ./layers { Layer }
+import ./layers { Layer, time_dodged, time_on }
+import ./plan_rules
 import ./stops { Stops }
 import ./timing {
   ExposureMs, Twelfths, is_in_range, is_step_time, max_ms, rounds_to_at_least, step_time,
@@ -45,6 +46,14 @@ pub Plan is store.Row { areas as "steps" }
 
 // Without layers, each area has a step of its own, with the rest of the sheet masked.
 pub fn steps_of(areas: [Area], layered: List<Layer>?) -> List<Step> {
+  claim if layered is some(all) {
+    result.size == all.size and every i, step in result { step.ms == all[i].ms }
+  } else {
+    result.size == areas.size and every i, step in result {
+      step.name == areas[i].name and step.stops == areas[i].stops and step.ms == areas[i].ms
+    }
+  }
+
   if layered is some(all) { return all.map(layer => layer_step(areas, layer)) }
   areas.map(area => Step { name: area.name, stops: area.stops, ms: area.ms })
 }
@@ -86,6 +95,8 @@ pub fn for_print(base_ms: ExposureMs, offsets: [Offset]) -> Plan {
     result.base_ms == base_ms and result.kind is :print(kept) and kept[..] == offsets
   }
 
+  claim if succeeds { result.layers is none }
+
   // The base comes first, and every region has an area.
   claim if succeeds {
     result.areas.size >= 1 and result.areas[0].name == "base" and result.areas[0].ms == base_ms
@@ -109,6 +120,9 @@ pub fn for_print(base_ms: ExposureMs, offsets: [Offset]) -> Plan {
     }
   }
 
+  // This follows from the rest, but the proof of the store's rule doesn't find it by itself.
+  claim if succeeds { plan_rules.match_offsets(result.areas, offsets) }
+
   if offsets.size > max_offsets { fail Refusal.too_many_offsets }
   names = area_names(offsets)
   prove added_to(offsets, "base") == 0
@@ -121,6 +135,22 @@ pub fn for_print(base_ms: ExposureMs, offsets: [Offset]) -> Plan {
 
 // Plans the same areas, and then the layers that build them up.
 pub fn for_layered_print(base_ms: ExposureMs, offsets: [Offset]) -> Plan {
+  // A print that's within the limits is refused exactly when its dodges don't fit in its base.
+  claim succeeds
+    == (for_print(base_ms, offsets) succeeds
+      and time_dodged(base_ms, for_print(base_ms, offsets).areas) <= base_ms)
+
+  claim if succeeds {
+    Plan { ..result, layers: none } == for_print(base_ms, offsets)
+  }
+
+  // The steps that light an area add up to base × 2^offset.
+  claim if succeeds {
+    result.layers is some(layered) and every at, area in result.areas {
+      is_step_time(base_ms, added_to(offsets, area.name), time_on(layered, at))
+    }
+  }
+
   plain = for_print(base_ms, offsets)
   Plan { ..plain, layers: layers.for_print(plain.areas) else fail Refusal.dodges_too_long }
 }
@@ -168,6 +198,12 @@ pub fn for_strip(strip: Strip) -> Plan {
 
   claim if succeeds {
     every i in 1..result.areas.size { result.areas[i - 1].ms < result.areas[i].ms }
+  }
+
+  // If it's layered, the steps that light a patch add up to that patch's time.
+  claim if succeeds { (result.layers is not none) == strip.layered }
+  claim if succeeds and result.layers is some(layered) {
+    every at, area in result.areas { time_on(layered, at) == area.ms }
   }
 
   var areas = List<Area>()
@@ -249,4 +285,20 @@ pub proof fn order_is_ignored(base_ms: ExposureMs, a: [Offset], b: [Offset]) {
       if x.name == y.name { x.ms == y.ms }
     }
   }
+}
+
+// Nor does their order change how long a layered print's steps light a region.
+pub proof fn order_is_ignored_in_layers(base_ms: ExposureMs, a: [Offset], b: [Offset]) {
+  require is_permutation(a, b)
+  require for_layered_print(base_ms, a) succeeds, for_layered_print(base_ms, b) succeeds
+
+  spec x = for_layered_print(base_ms, a)
+  spec y = for_layered_print(base_ms, b)
+  claim x.layers is some(x_layers) and y.layers is some(y_layers) and every i in 0..x.areas.size {
+    every j in 0..y.areas.size {
+      if x.areas[i].name == y.areas[j].name { time_on(x_layers, i) == time_on(y_layers, j) }
+    }
+  }
+
+  order_is_ignored(base_ms, a, b)
 }

@@ -10,9 +10,13 @@ pub fn has_right_steps(saved: Plan) -> Bool {
   if areas.is_empty() { return false }
   if not areas.all(area => has_time(base_ms, area.stops.twelfths, area.ms)) { return false }
   match kind {
-    :print(offsets) => has_an_area_for_each(offsets, areas) and has_totals_of(offsets, areas)
+    :print(offsets) => match_offsets(areas, offsets)
     :strip => every i in 1..areas.size { areas[i - 1].ms < areas[i].ms }
   }
+}
+
+pub fn match_offsets(areas: [Area], offsets: [Offset]) -> Bool {
+  has_an_area_for_each(offsets, areas) and has_totals_of(offsets, areas)
 }
 
 // Whether the areas are the base's, and then one for each region, in the order they were named.

@@ -26,7 +26,12 @@ pub data Run {
 
 pub Run is store.Row { areas as "steps" }
 
-pub fn Run.steps(self) -> List<Step> { plan.steps_of(@areas, @layers) }
+pub fn Run.steps(self) -> List<Step> {
+  claim result.map(step => step.ms)
+    == if @layers is some(all) { all.map(layer => layer.ms) } else { @areas.map(area => area.ms) }
+
+  plan.steps_of(@areas, @layers)
+}
 
 // Notes that the lamp is about to be lit for the step at `index`, which has to be the next one.
 pub fn Run.begin_step(edit self, index: Int) {
