@@ -7,6 +7,14 @@ pub data Measurement { burned_ms: Int, margin_ms: Int }
 // Without an answer from the relay, nothing says when the lamp went off.
 pub type Light = measured(Measurement) | at_least(ms: Int)
 
+// Whether this is true of paper that really got that many microseconds of light.
+pub spec fn Light.is_true_of(self, real_us: Int) -> Bool {
+  real_us >= 0 and match self {
+    :measured(found) => (real_us - 1000 * found.burned_ms).abs() <= 1000 * found.margin_ms
+    :at_least(ms) => real_us >= 1000 * ms
+  }
+}
+
 // The time in which the relay switched.
 pub data Window { sent: MonotonicTime, answered: MonotonicTime } where sent <= answered
 
@@ -39,6 +47,26 @@ pub const unlit = Light.measured(Measurement { burned_ms: 0, margin_ms: 0 })
 
 // Adds up the light of several exposures. If any of them wasn't measured, nor is the total.
 pub fn total(parts: [Light]) -> Light {
+  // If each part is true, so is the total.
+  claim every real_us: [Int] {
+    if real_us.size == parts.size and every i, part in parts { part.is_true_of(real_us[i]) } {
+      result.is_true_of(real_us.sum())
+    }
+  }
+
+  // It's no vaguer than it has to be.
+  claim match result {
+    :measured(sum) =>
+      sum.margin_ms == parts.sum(part => if part is :measured(found) { found.margin_ms } else { 0 })
+    :at_least(least) => any part in parts { part is :at_least(_) }
+      and least == parts.sum(part => {
+        match part {
+          :measured(found) => max(found.burned_ms - found.margin_ms, 0)
+          :at_least(ms) => ms
+        }
+      })
+  }
+
   if parts.any(part => part is :at_least(_)) {
     return :at_least(parts.sum(part => part.least_ms()))
   }

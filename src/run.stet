@@ -58,6 +58,21 @@ pub fn Run.light_from(self, index: Int) -> Light? {
 
 // Returns the light that the area at index `area` has had so far, in a layered run.
 pub fn Run.light_on(self, area: Int) -> Light {
+  // Whatever each step really gave, if its record is true, this is true of those that lit the area.
+  claim @layers is some(all) and every real_us: [Int] {
+    if real_us.size == all.size
+        and every i in 0..all.size { (@light_from(i) else light.unlit).is_true_of(real_us[i]) } {
+      result.is_true_of(range_list(0, all.size)
+        .sum(i => if all[i].action.lights(area) { real_us[i] } else { 0 }))
+    }
+  }
+
+  // Only a step that lit the area can put its light in doubt.
+  claim @layers is some(all)
+    and (result is :at_least(_)) == any i in 0..all.size {
+      all[i].action.lights(area) and @light_from(i) is some(:at_least(_))
+    }
+
   layered = @layers else panic("only a layered run shows its areas")
   light.total(List.filled_by(layered.size, index => {
     if layered[index].action.lights(area) {

@@ -62,6 +62,13 @@ fn view(id: Str, shown: Run) -> RunView {
   claim result.steps.size == shown.steps().size
   claim every index, step in shown.steps() { result.steps[index] == step_view(shown, index, step) }
 
+  // It shows its areas if it's layered, each with its own light.
+  claim (result.areas is none) == (shown.layers is none)
+  claim if result.areas is some(areas) {
+    areas.size == shown.areas.size
+      and every at, area in shown.areas { areas[at] == area_view(area, shown.light_on(at)) }
+  }
+
   // A run is marked exactly when one of its steps is.
   claim result.mistimed == if result.steps.any(step => step.mistimed == true) { true } else { none }
 
@@ -76,7 +83,20 @@ fn view(id: Str, shown: Run) -> RunView {
   RunView { ..plain, layered: true, areas }
 }
 
+// Whether a view's three fields show this light, or are all left out if there's none.
+spec fn shows(given: Light?, burned_ms: Int?, margin_ms: Int?, at_least_ms: Int?) -> Bool {
+  match given {
+    some(:measured(found)) =>
+      burned_ms == found.burned_ms and margin_ms == found.margin_ms and at_least_ms is none
+    some(:at_least(ms)) => burned_ms is none and margin_ms is none and at_least_ms == ms
+    none => burned_ms is none and margin_ms is none and at_least_ms is none
+  }
+}
+
 fn area_view(area: Area, so_far: Light) -> AreaView {
+  claim result.name == area.name and result.ms == area.ms
+  claim shows(so_far, result.burned_ms, result.margin_ms, result.at_least_ms)
+
   planned = AreaView { name: area.name, stops: area.stops, ms: area.ms }
   match so_far {
     :measured(found) => AreaView {
@@ -102,6 +122,9 @@ fn step_view(shown: Run, index: Size, step: Step) -> StepView {
   } else {
     result.burned_ms is none
   }
+
+  // That's also the light that its areas add up.
+  claim shows(shown.light_from(index), result.burned_ms, result.margin_ms, result.at_least_ms)
 
   // One that may have had light is never shown as if it had none.
   claim (result.status == "not_started")
