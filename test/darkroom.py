@@ -98,6 +98,7 @@ def run_to_the_end(plan, pause_ms, meanwhile=lambda: None):
     for index, step in enumerate(run["steps"]):
         check_against_relay(step, index)
         assert step["burned_ms"] + step["margin_ms"] >= step["ms"], step
+    return run
 
 
 def test_a_whole_strip():
@@ -126,6 +127,39 @@ def test_the_longest_run():
     offsets = [{"region": f"{i:x<100}", "stops": "1"} for i in range(200)]
     run_to_the_end(call("/prints", {"base_ms": 1, "offsets": offsets}), pause_ms=0)
     assert len(switches) == 2 * 201
+
+
+def check_area_against_relay(area, indexes):
+    """The area's light has to agree with what the relay saw in these steps."""
+    real_ms = sum(switches[2 * index + 1][1] - switches[2 * index][1] for index in indexes) * 1000
+    assert abs(real_ms - area["burned_ms"]) <= area["margin_ms"] + 0.01, (real_ms, area)
+
+
+def test_a_layered_print():
+    offsets = [{"region": "sky", "stops": "+1/2"}, {"region": "face", "stops": "-1/2"}]
+    plan = call("/prints", {"layered": True, "base_ms": 2000, "offsets": offsets})
+    run = run_to_the_end(plan, pause_ms=300)
+    assert [step["ms"] for step in run["steps"]] == [1414, 586, 828], run
+    for area, indexes in zip(run["areas"], [[0, 1], [0, 1, 2], [0]], strict=True):
+        check_area_against_relay(area, indexes)
+
+    lines = [json.loads(line) for line in open("log")]
+    actions = [line["action"] for line in lines if line["msg"] == "exposure" and line["run"] == run["id"]]
+    assert actions == ["expose", "dodge", "burn"], actions
+
+
+def test_the_longest_layered_runs():
+    strip = call("/strips", {"layered": True, "base_ms": 18, "interval": "1/12", "patches": 100})
+    run = run_to_the_end(strip, pause_ms=0)
+    assert len(run["areas"]) == 100
+    for at, patch in enumerate(run["areas"]):
+        check_area_against_relay(patch, range(at + 1))
+
+    offsets = [{"region": f"{i:x<100}", "stops": "1"} for i in range(200)]
+    run = run_to_the_end(call("/prints", {"layered": True, "base_ms": 1, "offsets": offsets}), pause_ms=0)
+    assert len(run["areas"]) == 201
+    for at, area in enumerate(run["areas"]):
+        check_area_against_relay(area, {0, at})
 
 
 def test_sigterm_during_an_exposure(hangs_up):
@@ -331,6 +365,8 @@ try:
     test_a_whole_strip()
     test_the_largest_plans()
     test_the_longest_run()
+    test_a_layered_print()
+    test_the_longest_layered_runs()
     test_sigterm_during_an_exposure(hangs_up=False)
     for first, slow_command in itertools.product([signal.SIGTERM, signal.SIGINT], [True, False]):
         test_signals_all_through_a_shutdown(first, slow_command)
