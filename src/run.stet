@@ -27,15 +27,20 @@ pub data Run {
 pub Run is store.Row { areas as "steps" }
 
 pub fn Run.steps(self) -> List<Step> {
+  claim result.size == @step_count()
   claim result.map(step => step.ms)
     == if @layers is some(all) { all.map(layer => layer.ms) } else { @areas.map(area => area.ms) }
 
   plan.steps_of(@areas, @layers)
 }
 
+fn Run.step_count(self) -> Int {
+  if @layers is some(all) { all.size } else { @areas.size }
+}
+
 // Notes that the lamp is about to be lit for the step at `index`, which has to be the next one.
 pub fn Run.begin_step(edit self, index: Int) {
-  require not @is_lit, index == @exposures.size, index < @steps().size
+  require not @is_lit, index == @exposures.size, index < @step_count()
 
   @is_lit = true
 }
@@ -94,7 +99,7 @@ pub fn is_mistimed(step: Step, exposure: Exposure) -> Bool {
 
 // Whether there's a step for each exposure, including one that may be under way.
 pub fn Run.fits_its_steps(self) -> Bool {
-  @exposures.size + (if @is_lit { 1 } else { 0 }) <= @steps().size
+  @exposures.size + (if @is_lit { 1 } else { 0 }) <= @step_count()
 }
 
 // Whether this run could have come from `was`, without rewriting anything that had happened.
