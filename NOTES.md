@@ -56,6 +56,7 @@ None.
   print is judged on its final totals, but an added offset is refused if the dodges then don't fit,
   even if a later one would make room.
 - A region may be named "sheet". Its step's `action` tells it from the `expose`.
+- A page of very large plans or runs may end before its `limit`, and its `next` leads to the rest.
 - A run keeps the steps that it started with, even if its plan gains an offset. A plan can be run
   any number of times. Plans and runs are never deleted.
 - A run is refused, and not queued, while another is under way or the service is shutting down. One

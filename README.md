@@ -4,9 +4,14 @@ An HTTP service that times darkroom exposures in stops. It plans test strips, bu
 switches the enlarger's lamp through a networked relay, and records how much light each step got.
 On SIGTERM or Ctrl-C it switches the lamp off, and logs how long the cut-short step burned.
 
-**The lamp burns for each step's whole time, base × 2^offset,** so mask everything but that step's
-region or patch. A burn isn't added on top of the base. No step can be shorter than the time that the
-relay takes to answer, so look for `mistimed` (below) if your steps are very short.
+Each area of the sheet (a patch, a region or the base) gets base × 2^offset of light, in one of two ways.
+- **A layered plan builds that up.** You expose the whole sheet, dodge during the base and burn on top
+  of it, or cover a strip's patches one by one. See [Working in layers](#working-in-layers).
+- **In any other plan, the lamp burns for each area's whole time,** so mask everything but that step's
+  region or patch. A burn isn't added on top of the base.
+
+No step can be shorter than the time that the relay takes to answer, so look for `mistimed` (below) if
+your steps are very short.
 
 ## Running it
 
@@ -31,8 +36,8 @@ reach it can light the lamp.
 
 | Route | What it does |
 |-|-|
-| `POST /strips`, `POST /prints` | Saves a plan. `first` is 0 and `offsets` is empty unless you give them |
-| `POST /plans/:id/offsets` | Adds a burn or a dodge to a print. A region's offsets add up to one step |
+| `POST /strips`, `POST /prints` | Saves a plan. `first` is 0, `offsets` is empty and `layered` is false unless you give them |
+| `POST /plans/:id/offsets` | Adds a burn or a dodge to a print. A region's offsets add up to one total |
 | `POST /runs` | Starts exposing a plan, with `pause_ms` (5000) of dark between its steps |
 | `POST /runs/:id/stop` | Cuts a run short at once, even if nothing can be saved |
 | `GET /plans/:id`, `GET /runs/:id` | Shows one |
@@ -49,6 +54,51 @@ The log has the same numbers:
 A `completed` step has `"mistimed":true` if its `burned_ms` misses its planned time, either way, by
 more than 50 ms and also by more than 5%. So does its run, which goes on and keeps its status.
 `margin_ms` plays no part. The step's line in the log is then a `warn`, with `"mistimed":"true"`.
+
+## Working in layers
+Add `"layered":true` to a new strip or print, and it stays layered for life. Its `areas` have each one's
+total light in `ms`. Its `steps` say what to do, each with an `action`, a `name` and the `ms` that the
+lamp burns. Move your card in the pause between two steps.
+
+**A strip.** This one's patches get 10000, 11225, 12599, 14142 and 15874 ms.
+
+    curl 127.0.0.1:8080/strips --json '{"layered":true,"base_ms":10000,"interval":"1/6","patches":5}'
+
+| Step | ms | What you do |
+|-|-:|-|
+| `expose` sheet | 10000 | Leave the whole strip uncovered |
+| `cover` patch 1 | 1225 | Lay a card over the first patch |
+| `cover` patch 2 | 1374 | Slide it on, so that it covers the first two |
+| `cover` patch 3 | 1543 | Cover the first three |
+| `cover` patch 4 | 1732 | Cover all but the last |
+
+**A print.** Here the sky gets 15119 ms and the face 9524. The area "base", which is all that's outside
+the regions, gets 12000. Regions mustn't overlap.
+
+    curl 127.0.0.1:8080/prints --json '{"layered":true,"base_ms":12000,"offsets":[
+      {"region":"sky","stops":"+1/3"},{"region":"face","stops":"-1/3"}]}'
+
+| Step | ms | What you do |
+|-|-:|-|
+| `expose` sheet | 9524 | Leave the whole sheet uncovered. This is the base, less all the dodges |
+| `dodge` face | 2476 | Hold back the face, and nothing else |
+| `burn` sky | 3119 | Hold back everything but the sky |
+
+Dodges come before burns, each in the order that their regions were first named. A step of 0 ms is left
+out, so a region whose total is the base has none, and if the dodges take the whole base, there's no
+`expose`. Adding an offset works the steps out afresh. You hold back one region at a time, so if the
+dodges add up to more than the base, the print or the offset is refused with 422 `dodges_too_long`.
+
+**Running one** works as it does for any plan, and each step's line in the log also has its `action`.
+The run's `areas` show the light that each has had so far, from the ended steps that lit it:
+
+    {"name":"face","stops":"-1/3","ms":9524,"burned_ms":9525,"margin_ms":2}
+
+Those are the sums of the steps' own numbers, and a step that's still `lit` isn't counted yet. If one of
+those steps has `at_least_ms`, the area has only that, which is the least that they can add up to. This
+takes it that your card stayed in place for as long as the lamp burned.
+
+Once a layered plan is saved, a release from before layers won't start on that data.
 
 ## Ending it
 Press Ctrl-C, or send SIGTERM. Doing so again doesn't hurry it, since it may still be waiting for the
@@ -79,13 +129,20 @@ The relay can't switch itself off, so the lamp depends on the service.
 
 ## What's proved
 **Plans**
-- Each step's time is base × 2^offset, to the nearest millisecond. A region's offset is the sum of
-  all that were added to it, and no order of adding them gives it another time.
-- A print has the base, and then one step for each region, in the order they were first named. The
-  planner refuses it only if it has over 200 offsets, or a time that isn't from 1 ms to a day.
+- Each area's total is base × 2^offset, to the nearest millisecond. A region's offset is the sum of
+  all that were added to it, and no order of adding them gives it another total.
+- The steps that light an area add up to exactly that total. Without layers, it has one step of its own.
+  Which areas an action lights is a definition that these proofs share with the code, and is only tested.
+- A print has the base, and then one area for each region, in the order they were first named. The
+  planner refuses it exactly when it has over 200 offsets, or a total that isn't from 1 ms to a day, or
+  is layered and has dodges that add up to more than its base. Which error you get is only tested.
+- A layered print's steps are at most one `expose`, then its dodges and then its burns, each lasting its
+  region's difference from the base. A layered strip's are an `expose`, and then a `cover` for each patch
+  but the last. The words that are shown and logged for a step's action and name are only tested.
 - A strip has the patches that were asked for, at the offsets that were asked for. If it goes up,
-  from a first patch of 18 ms or more to a last of a day or less, its times strictly increase and the
-  planner accepts it. Any other strip is checked on every call, and refused if they don't increase.
+  from a first patch of 18 ms or more to a last of a day or less, its totals strictly increase and the
+  planner accepts it, layered or not. Any other strip is checked on every call, and refused if they
+  don't increase.
 
 **The lamp**
 - A run's steps are exposed in order and at most once, each is timed by its own length, and none
@@ -104,16 +161,19 @@ The relay can't switch itself off, so the lamp depends on the service.
   putting the views into a reply are only tested.
 - A step's view is marked `mistimed` exactly when it completed and missed its time by over 50 ms and
   over 5%, and a run's view exactly when one of its steps is. The warning in the log is only tested.
+- In a layered run, if each step's record is true, so is the light in each area's view, as the sum of
+  just the steps that lit it. It's `at_least_ms` exactly when one of those steps has that.
 - Recovery only declares a lamp safe after an "off" that the relay confirmed. It's only tested that
   nothing else ends the doubt, and that recovery waits 30 s for stray commands.
 
 **The stored data.** No route, and nothing that the timer does, can break these rules. The proofs
 rely on the store's library, and the store also checks the rules at every change. Rows that were saved
 before a rule was added aren't checked again.
-- A saved print has just the steps that its base and offsets call for. A saved strip's times match its
-  patches' offsets, and increase. No plan is removed or changed, except that a print gains offsets.
-- A run starts with its plan's steps and keeps them. It never starts while an earlier one is under way
-  or the lamp is in doubt, and one that ends as `relay_failed` leaves the lamp in doubt.
+- A saved print has just the areas that its base and offsets call for. A saved strip's totals match its
+  patches' offsets, and increase. A layered plan's steps add up to each area's total.
+- No plan is removed or changed, except that a print gains offsets, and it stays layered or not.
+- A run starts with its plan's steps and areas, and keeps them. It never starts while an earlier one is
+  under way or the lamp is in doubt, and one that ends as `relay_failed` leaves the lamp in doubt.
 - A run has no more exposures than steps. This rests on checks at run time, that a step is the run's
   next before its lamp is lit, and that it has begun before it's recorded.
 - No change removes a run, alters a recorded exposure, or edits a run that has ended.
@@ -122,13 +182,16 @@ before a rule was added aren't checked again.
 - The store checks at every change that only one run is under way.
 - It's only tested that requests and their offsets are read correctly and reach the planner, that a
   good plan or run is then saved, and that a strip under 18 ms is accepted if its times increase. A
-  generated scene follows prints from the request to the relay.
+  generated scene follows prints from the request to the relay, and another does so for layered ones.
+- It's only tested that a layered run's areas match what the relay did. A scene draws when and how it
+  ends: by a stop, SIGTERM, a crash, or a failure of the relay or the disk.
+- It's only tested that a plan and a run that were saved before layers are shown as they were.
 - It's only tested that "on" and "off" are the right HTTP requests, and that just a 2xx confirms one.
 - It's only tested that the timer takes up each new run and never resumes an old one, that pauses
   last as long as they should, that SIGTERM and a stop cut a step short, and that the log and the
   record match what the relay did. A simulation adds crashes, power cuts, disk faults, jumps of the
   date and lost or late commands, and test/darkroom.py runs the built program in real time.
-- It's only tested that a stop doesn't wait for the disk, and ends no other run. A scene draws when it
+- It's only tested that a stop doesn't wait for a sync, and ends no other run. A scene draws when it
   comes and what the disk is doing, and test/darkroom.py stops a service that can write no file.
 - It's only tested that hang-ups, Ctrl-Z, SIGUSR1, SIGUSR2 and SIGALRM change nothing. Scenes send any
   mix of them around a SIGTERM or Ctrl-C at any point in a run. test/darkroom.py sends real ones, which
