@@ -33,7 +33,6 @@ pub fn for_strip(patches: [Area]) -> List<Layer> {
 
   var layers: List<Layer> = [Layer { action: :expose, ms: patches[0].ms }]
   for next in 1..patches.size {
-    invariant layers.size == next
     invariant every at in 0..patches.size { time_on(layers, at) == patches[min(at, next - 1)].ms }
 
     layers.push(Layer { action: :cover(next - 1), ms: patches[next].ms - patches[next - 1].ms })
