@@ -1,7 +1,8 @@
 # Notes
 
 ## Open questions about the spec
-None.
+- Should a run that's asked for while the focus light is on put that light out and start? For now it's
+  refused, since rule 16 says what puts the light out, and paper that's on the easel then is fogged.
 
 ## Rules that must always hold
 1. An area is a patch of a strip, a region of a print, or the base, which is the rest of the print.
@@ -11,12 +12,14 @@ None.
 2. The order in which I added offsets never changes an area's total.
 3. Each patch of my test strip, layered or not, has a longer planned total than the one before. A step
    that misses its time is marked (rule 14).
-4. The lamp is never left on. When the service is terminated, the lamp is off before it exits.
+4. The lamp is never left on, by a run or by the focus light. When the service is terminated, the lamp
+   is off before it exits.
 5. The log and the run's record tell me how much light the paper really got, even for a step that
    was cut short. "Exactly" means `burned_ms` with its `margin_ms`, or `at_least_ms` where the
    service can't know.
 6. My paper gets no light that I didn't ask for: one run at a time, its steps in order, each at most
-   once, and nothing starts again by itself after a restart.
+   once, and nothing starts again by itself after a restart. Focusing and a run never overlap, even in
+   a pause, and switching the focus light off never touches a run's lamp.
 7. Once an exposure is recorded, it's never changed or lost.
 8. Losing my terminal never leaves the lamp on, or changes the light that my paper gets. No hang-up
    ends the service, disturbs a run, or changes what SIGTERM and Ctrl-C do. If the log can't be
@@ -39,6 +42,9 @@ None.
     line in the log is a warning. No other step or run is marked, and no area is.
 15. However a layered run ends, the light that's shown for each area is true, and comes from just the
     steps that lit it.
+16. The focus light goes out when I switch it off or when its latest time is up, whichever comes first.
+    A shutdown puts it out sooner. No disk delays that, with the same limit as in rule 13.
+17. Focusing leaves nothing among my plans and runs, and no `exposure` line in the log.
 
 ## Other rules that a user would notice
 - An offset is text, such as "1", "+1/3" or "-5/6". It has to be a whole number of twelfths of a
@@ -59,21 +65,31 @@ None.
 - A page of very large plans or runs may end before its `limit`, and its `next` leads to the rest.
 - A run keeps the steps that it started with, even if its plan gains an offset. A plan can be run
   any number of times. Plans and runs are never deleted.
-- A run is refused, and not queued, while another is under way or the service is shutting down. One
-  that's accepted just as a shutdown begins is `terminated`, with no light.
-- The relay has 2 s to answer. Any command that it doesn't confirm ends the run.
-- After that, or after a crash or a failed save during a run, "off" is sent every second and runs
+- A run or the focus light is refused, and not queued, while a run is under way or the service is
+  shutting down. A run that's accepted just as a shutdown begins is `terminated`, with no light.
+- The relay has 2 s to answer. Any command that it doesn't confirm ends the run or the focus light.
+- After that, or after a crash or a failed save during either, "off" is sent every second, and both
   are refused with `lamp_in_doubt`. That lasts until the relay confirms an "off" that's sent at least
   30 s after any command that could still be on its way. A restart begins the 30 s again.
 - At shutdown "off" is sent even between runs. If the relay doesn't answer, the service gives up on
-  it within 10 s. It exits with 1 if it leaves the lamp in doubt, or can't save that a run ended.
+  it within 10 s. It exits with 1 if it leaves the lamp in doubt, or can't save that a run or the focus
+  light ended.
 - If the data can't be opened, "off" is sent once, unless another copy of the service has the data.
   After a crash it's also sent if the service can't listen. A start with an invalid setting sends
   nothing, since it ends before it can tell whether another copy is using the lamp.
-- A step only starts once that's been saved.
+- A step or the focus light only starts once that's been saved, so that a restart knows to put it out.
 - A stop gets 202 if the run's record still says `running`, and the record may take longer to change.
   One that comes after the last step's light leaves the run `completed`.
 - A stop that has an `idempotency-key` acts as soon as any other, even if the key was used before. Its
   reply waits up to 4 s for the run to end, and then for the key to be saved.
 - If a step's light can't be saved, the run ends as `interrupted`. The light is recorded once the disk
   works again, unless the service has ended by then.
+- The focus light's time counts from when "on" is sent. Asking again while it's on sends the relay
+  nothing. Requests to switch it take turns, and an `idempotency-key` on one is ignored.
+- `POST /focus/off` during a run is 200, and sends the relay nothing. At any other time it sends "off",
+  even if the focus light is off. If that may yet arrive late, the lamp is in doubt, and a run that was
+  accepted meanwhile is `interrupted`, with no light.
+- The reply to `POST /focus/off` waits up to 5 s to save that the light is out, so that a run can follow.
+  It's 502 if the first "off" wasn't confirmed, even if a later one was.
+- `GET /focus` says that it's on from a confirmed "on" until a confirmed "off", or a restart. A run's
+  light doesn't count.
