@@ -7,7 +7,7 @@ import ./state { database, save_progress }
 
 pub fn is_needed() -> Bool {
   saved = database.state()
-  saved.is_lamp_in_doubt or saved.current_run() is not none
+  saved.is_lamp_in_doubt or saved.is_focusing or saved.current_run() is not none
 }
 
 // Whether the data needed no recovery before the service took its first request.
@@ -56,8 +56,8 @@ pub fn make_lamp_safe(enlarger: Relay, unsaved: Exposure? = none) -> Bool {
   false
 }
 
-// Saves whether the lamp is in doubt, and ends any run that was left under way. Returns false if
-// that fails, since a bad disk mustn't stop the lamp from being switched off.
+// Saves whether the lamp is in doubt, and ends any run or focusing that was left under way. Returns
+// false if that fails, since a bad disk mustn't stop the lamp from being switched off.
 pub fn try_to_save_doubt(is_in_doubt: Bool, unsaved: Exposure? = none) -> Bool {
   if is_saved(is_in_doubt) { return true }
 
@@ -65,6 +65,7 @@ pub fn try_to_save_doubt(is_in_doubt: Bool, unsaved: Exposure? = none) -> Bool {
   // it, or recorded its exposure.
   abandoned = save_progress(state => {
     state.is_lamp_in_doubt = is_in_doubt
+    state.is_focusing = false
     current = state.current_run()
     if current is some((id, _)) {
       state.edit_run(id, row => {
@@ -88,5 +89,5 @@ pub fn try_to_save_doubt(is_in_doubt: Bool, unsaved: Exposure? = none) -> Bool {
 
 fn is_saved(is_in_doubt: Bool) -> Bool {
   saved = database.state()
-  saved.current_run() is none and saved.is_lamp_in_doubt == is_in_doubt
+  saved.current_run() is none and not saved.is_focusing and saved.is_lamp_in_doubt == is_in_doubt
 }

@@ -164,17 +164,7 @@ fn start(_: Anyone<NoLimit>, request: Request, new: NewRun) -> Response {
   if http.is_stopping() { fail error.new(503, code: "shutting_down") }
   database.write(request, rules.no_caller(), (state, tx) => {
     Plan { areas, layers, .. } = error.found(state.plans.get(new.plan))
-    if state.current_run() is not none {
-      fail error.conflict("Another run is under way.", code: "busy")
-    }
-
-    if state.is_lamp_in_doubt {
-      fail error.conflict(
-        "The relay has yet to confirm that the lamp is off.",
-        code: "lamp_in_doubt",
-      )
-    }
-
+    if state.refusal_to_start() is some(refusal) { fail refusal }
     id = tx.new_id()
     started = Run { plan_id: new.plan, started_at: tx.now, pause_ms: new.pause_ms, areas, layers }
     state.runs.insert(id, started)

@@ -1,4 +1,5 @@
 // The stored data, and the rules that every change to it has to follow.
+import error
 import tasks
 import server/rules
 import server/saved_state { Tx }
@@ -13,6 +14,9 @@ pub type State {
 
   // Whether the lamp may be on, or a stray command may still switch it, outside any run.
   pub is_lamp_in_doubt: Bool = false,
+
+  // Whether the lamp may be burning as the focus light.
+  pub is_focusing: Bool = false,
 }
 
 pub State is store.Tables
@@ -33,6 +37,23 @@ RunIndexes is store.Indexes<Text, Run> {
 // Returns the run that's under way, with its id.
 pub fn State.current_run(self) -> (Text, Run)? { @runs.find(it => it.on_enlarger, only_enlarger) }
 
+// Returns why neither a run nor the focus light can start now, or none if they can.
+pub fn State.refusal_to_start(self) -> error.Error? {
+  if @current_run() is not none {
+    return error.conflict("Another run is under way.", code: "busy")
+  }
+
+  if @is_focusing {
+    return error.conflict("The focus light is on.", code: "busy")
+  }
+
+  if @is_lamp_in_doubt { lamp_in_doubt() } else { none }
+}
+
+fn lamp_in_doubt() -> error.Error {
+  error.conflict("The relay has yet to confirm that the lamp is off.", code: "lamp_in_doubt")
+}
+
 // Edits a run that's under way.
 pub inline fn State.edit_run(edit self, id: Str, change: fn(edit Run)) {
   var row = @runs.get(id) else panic("a run is never removed")
@@ -51,7 +72,7 @@ pub inline fn save_progress<R: Copy + Owned>(change: pure fn(edit State) -> R) -
 
 pub State is saved_state.Stored {
   fn rules(before: State, after: State, edit tx: Tx) {
-    State { plans, runs, is_lamp_in_doubt } = after
+    State { plans, runs, is_lamp_in_doubt, is_focusing } = after
 
     steps_are_right = plans.all_changes(before.plans, (_, _, new_plan) => {
       plan_rules.has_right_steps(new_plan else return true)
@@ -104,12 +125,17 @@ pub State is saved_state.Stored {
     kept_count = tx.keeps_rule("a run has no more exposures than steps", steps_suffice)
     proved require kept_count
 
+    was_free = before.current_run() is none and not before.is_lamp_in_doubt
     starts_when_free = runs.all_changes(before.runs, (_, old_run, _) => {
-      old_run is not none or (before.current_run() is none and not before.is_lamp_in_doubt)
+      old_run is not none or (was_free and not before.is_focusing and not is_focusing)
     })
 
     kept_turn = tx.keeps_rule("a run only starts on a free, dark enlarger", starts_when_free)
     proved require kept_turn
+
+    focuses_when_free = not is_focusing or before.is_focusing or was_free
+    kept_focus = tx.keeps_rule("focusing only starts on a free, dark enlarger", focuses_when_free)
+    proved require kept_focus
 
     doubt_is_saved = runs.all_changes(before.runs, (_, _, new_run) => {
       new_run?.status != :relay_failed or is_lamp_in_doubt

@@ -114,6 +114,29 @@ test "a run doesn't start during another, or while the lamp is in doubt" {
     == "a run only starts on a free, dark enlarger"
 }
 
+test "a run doesn't start while the focus light is on, or along with it" {
+  (ready, good) = ready_to_start()
+  (was_focusing, is_focusing) = each((true, true), (true, false), (false, true))
+  var before = ready
+  before.is_focusing = was_focusing
+  broken = broken_by(before, state => {
+    state.runs.insert("new", good)
+    state.is_focusing = is_focusing
+  })
+
+  expect broken == "a run only starts on a free, dark enlarger"
+}
+
+test "focusing doesn't start during a run, or while the lamp is in doubt" {
+  (ready, good) = ready_to_start()
+  expect broken_by(ready, state => state.is_focusing = true) is none
+
+  var before = ready
+  if each(true, false) { before.runs.insert("other", good) } else { before.is_lamp_in_doubt = true }
+  expect broken_by(before, state => state.is_focusing = true)
+    == "focusing only starts on a free, dark enlarger"
+}
+
 test "a run can't end in a relay failure without leaving the lamp in doubt" {
   is_in_doubt = each(true, false)
   broken = broken_by(state_with(run_with([1])), state => {
