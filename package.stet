@@ -7,8 +7,9 @@ limits src/main.stet
   // `including` lets an operator link a subfolder to another disk, which they name in MORE_DATA.
   may edit ($DATA or data) including $MORE_DATA
   may connect to $RELAY_URL
-  // The lamp is only ever lit for an exposure, and only the timer makes those.
+  // The lamp is only ever lit for an exposure or as the focus light, and only by the timer.
   only src/lamp may use src/relay.Relay.turn_on
-  only src/timer may use src/lamp.expose
+  only src/timer may use src/lamp.expose, src/focus.stet
+  only src/focus may use src/lamp.light_up
   // No change to the stored data is let off the proofs of its rules.
   nobody may use saved_state.Tx.skip_proof

@@ -119,3 +119,13 @@ pub fn statuses(id: Str) -> List<Text> {
   shown = record_of(id)
   [shown.text_at("status")] + [0, 1, 2].map(i => shown.text_at("steps.{i}.status"))
 }
+
+pub fn focus_for(ms: Int) -> Reply {
+  anonymous().post("/focus", json.object().put("ms", ms).finish())
+}
+
+pub fn is_focusing() -> Bool {
+  shown = anonymous().get("/focus")
+  expect shown.status() == 200
+  shown.json_at("on") == "true"
+}

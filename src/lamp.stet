@@ -1,4 +1,4 @@
-// One exposure, from lamp on to lamp off.
+// One exposure, from lamp on to lamp off. The focus light uses the same `Lit`.
 import tasks
 import ./light { Light, Measurement, Window }
 import ./relay { Answer, Relay }
@@ -69,9 +69,9 @@ fn now() -> MonotonicTime { Clock.monotonic() }
 fn sleep(length: Duration) -> Bool { tasks.sleep(length) is :woke }
 
 // A lamp that may be burning. It can't be dropped, and only `put_out` finishes it.
-unique type Lit { on: Window, answer: Answer } must finish
+pub unique type Lit { pub readonly on: Window, pub readonly answer: Answer } must finish
 
-fn light_up(enlarger: Relay) -> Lit {
+pub fn light_up(enlarger: Relay) -> Lit {
   // The window runs from a time before the command to one after its answer.
   claim before Relay.turn_on(_) { now called }
   claim now.calls.first()?.result == result.on.sent
@@ -84,7 +84,7 @@ fn light_up(enlarger: Relay) -> Lit {
   Lit { on: Window { sent, answered: now() }, answer }
 }
 
-fn Lit.put_out(take self, enlarger: Relay, ending: Ending) -> Exposure {
+pub fn Lit.put_out(take self, enlarger: Relay, ending: Ending) -> Exposure {
   // What's measured runs from a time before the first "off" to one after an "off" was confirmed.
   claim before Relay.turn_off(_) { now called }
   claim before light.measure(on, off) {

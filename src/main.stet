@@ -11,7 +11,10 @@ import system
 import tasks
 import server/auth
 import server/http
+import server/mailbox
 import server/saved_state
+import ./focus_routes
+import ./focus_switch { FocusLight, FocusSwitch }
 import ./plan_routes
 import ./recovery
 import ./relay { Relay }
@@ -25,6 +28,7 @@ const data_in_use = 3  // The server library's exit code for that.
 fn add_routes(edit router: http.Router<()>, enlarger: Relay) {
   plan_routes.add_routes(edit router)
   run_routes.add_routes(edit router)
+  focus_routes.add_routes(edit router)
   router.health("/healthz", () => true)
   router.on_ready(port => say_ready(port))
   router.background(() => timer.drive(enlarger))
@@ -82,7 +86,10 @@ fn serve() -> u8 {
     // The timer recovers in full, but it never starts if the server can't listen.
     if recovery.is_needed() { _ = enlarger.turn_off() }
 
-    with recovery.Startup = recovery.opening(), StopButton = stop_button.new() {
+    with recovery.Startup = recovery.opening(),
+        StopButton = stop_button.new(),
+        FocusSwitch = mailbox.new(),
+        FocusLight = focus_switch.indicator() {
       http.serve(
         host,
         port,

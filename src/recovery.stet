@@ -1,6 +1,7 @@
 // Getting back to a dark lamp after a crash, or after a command that the relay didn't confirm.
 import logging
 import tasks
+import ./focus_switch { FocusLight }
 import ./lamp { Exposure }
 import ./relay { Relay, max_command_delay }
 import ./state { database, save_progress }
@@ -42,6 +43,7 @@ pub fn make_lamp_safe(enlarger: Relay, unsaved: Exposure? = none) -> Bool {
   while not tasks.is_canceled() {
     is_quiet = Clock.monotonic() >= quiet_from
     answer = enlarger.turn_off()
+    if answer is :confirmed { FocusLight.set(false) }
     if answer is :unconfirmed { quiet_from = Clock.monotonic() + max_command_delay }
 
     is_safe = is_quiet and answer is :confirmed
@@ -50,7 +52,7 @@ pub fn make_lamp_safe(enlarger: Relay, unsaved: Exposure? = none) -> Bool {
       return true
     }
 
-    _ = tasks.sleep(1s)
+    focus_switch.refuse_in_doubt(1s)
   }
 
   false

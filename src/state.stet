@@ -50,7 +50,7 @@ pub fn State.refusal_to_start(self) -> error.Error? {
   if @is_lamp_in_doubt { lamp_in_doubt() } else { none }
 }
 
-fn lamp_in_doubt() -> error.Error {
+pub fn lamp_in_doubt() -> error.Error {
   error.conflict("The relay has yet to confirm that the lamp is off.", code: "lamp_in_doubt")
 }
 

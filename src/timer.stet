@@ -1,8 +1,12 @@
-// The one task that drives the enlarger. It carries out each run that the routes have saved.
+// The one task that drives the enlarger. It carries out each run that the routes have saved, and
+// switches the focus light between them.
 import error
 import logging
 import tasks
 import server/http
+import server/mailbox { Ticket }
+import ./focus
+import ./focus_switch { FocusSwitch, Wish }
 import ./lamp { Ending, Exposure }
 import ./plan { Step }
 import ./recovery
@@ -23,6 +27,7 @@ pub fn drive(enlarger: Relay) {
     has_ended =
       tasks.cancel_when(() => carry_out_runs(enlarger), () => { _ = Signal.wait_for_term() })
 
+    if http.is_stopping() { FocusSwitch.close() }
     switch_off_for_exit(enlarger)
     has_ended
   })
@@ -49,7 +54,7 @@ fn carry_out_runs(enlarger: Relay) -> Bool {
   if recovery.is_needed_at_start() and not recovery.make_lamp_safe(enlarger) { return false }
 
   loop {
-    goes_on = carry_out_next_run(enlarger) catch e {
+    goes_on = take_next_turn(enlarger) catch e {
       var unsaved: Exposure? = none
       match e {
         error.Error(why) => log_failed_save(why)
@@ -72,7 +77,37 @@ fn log_failed_save(why: error.Error) {
 }
 
 // Returns false if this task was canceled, and has nothing left to do.
-fn carry_out_next_run(enlarger: Relay) -> Bool {
+fn take_next_turn(enlarger: Relay) -> Bool {
+  // Between turns the focus light is out, so it's only saved as on if a save failed.
+  if database.state().is_lamp_in_doubt or database.state().is_focusing {
+    return recovery.make_lamp_safe(enlarger)
+  }
+
+  if database.state().current_run() is not none {
+    carry_out_run(enlarger)
+    return true
+  }
+
+  if tasks.is_canceled() { return false }
+  (ticket, :on(time, _)) = wait_for_work() else return true
+  focus.light(enlarger, ticket, time)
+  true
+}
+
+// Returns a request for the focus light. Returns none if the saved state may have work for the
+// timer first, or if this task is canceled.
+fn wait_for_work() -> (Ticket, Wish)? {
+  watch = database.watch(state => {
+    state.current_run() is not none or state.is_lamp_in_doubt or state.is_focusing
+  })
+
+  tasks.cancel_when(
+    () => mailbox.receive(FocusSwitch),
+    () => { _ = watch.key.wait_until(() => watch.is_due()) },
+  )
+}
+
+fn carry_out_run(enlarger: Relay) {
   claim before expose_steps(_, id, current) {
     any State.current_run(_) returned found { found == (id, current) }
   }
@@ -82,11 +117,13 @@ fn carry_out_next_run(enlarger: Relay) -> Bool {
       and (status is :relay_failed) == (expose_steps returned :relay_failed)
   }
 
-  if not wait_for(state => state.current_run() is not none) { return false }
   (id, current) = database.state().current_run() else panic("only the timer ends a run")
   ending = tasks.cancel_when(
-    () => expose_steps(enlarger, id, current),
-    () => stop_button.wait_for_press(id),
+    () => tasks.cancel_when(
+      () => expose_steps(enlarger, id, current),
+      () => stop_button.wait_for_press(id),
+    ),
+    focus_switch.answer_during_run,
   )
   status: Status = match ending {
     :completed => :completed
@@ -95,22 +132,10 @@ fn carry_out_next_run(enlarger: Relay) -> Bool {
   }
 
   end_run(id, status)
-  status is not :relay_failed or recovery.make_lamp_safe(enlarger)
 }
 
 fn cut_short_status(id: Str) -> Status {
   if StopButton.is_pressed_for(id) { :stopped } else { :terminated }
-}
-
-// Returns true once the saved state passes the test, or false if this task is canceled first.
-fn wait_for(test: pure fn(State) -> Bool) -> Bool {
-  while not test(database.state()) {
-    if tasks.is_canceled() { return false }
-    watch = database.watch(test)
-    _ = watch.key.wait_until(() => watch.is_due())
-  }
-
-  true
 }
 
 // Exposes the steps in order, until one doesn't complete or this task is canceled.

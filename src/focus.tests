@@ -1,0 +1,101 @@
+// Scenes about the focus light, on a relay and a disk that work.
+import server/scenarios { Peers, anonymous, checkpoint, set_peer, wait }
+import ./darkroom {
+  FakeRelay, add_print, focus_for, is_focusing, post_run, start_print, statuses, wait_into_step,
+  with_exact_times,
+}
+
+with scenarios, Peers = FakeRelay {}
+
+test "the focus light comes on at once, and goes out by itself" {
+  with_exact_times(() => {
+    expect anonymous().get("/focus").body == `{"on":false}`
+    reply = focus_for(1000)
+    expect reply.status() == 200 and reply.body == `{"on":true}` and Peers.lit_at is not none
+    wait(500ms)
+    expect anonymous().get("/focus").body == `{"on":true}`
+    wait(1s)
+    expect Peers.burns_ms == [1000] and not is_focusing()
+  })
+}
+
+test "the focus light lasts two minutes unless another time is asked for" {
+  with_exact_times(() => {
+    expect anonymous().post("/focus", `{}`).status() == 200
+    wait(3m)
+    expect Peers.burns_ms == [120_000]
+  })
+}
+
+test "asking again replaces the time, even with a shorter one, and the lamp doesn't blink" {
+  with_exact_times(() => {
+    (first_ms, second_ms, burn_ms) = each((1000, 1000, 1600), (5000, 200, 800))
+    expect focus_for(first_ms).body == `{"on":true}`
+    wait_into_step(0, 600ms)
+    again = focus_for(second_ms)
+    expect again.status() == 200 and again.body == `{"on":true}`
+    wait(10s)
+    expect Peers.burns_ms == [burn_ms] and Peers.lit_at is none
+  })
+}
+
+test "any other body is refused, and changes nothing" {
+  with_exact_times(() => {
+    bodies = [
+      `{"ms":0}`,
+      `{"ms":600001}`,
+      `{"ms":1.5}`,
+      `{"ms":"500"}`,
+      `{"seconds":5}`,
+      `{"ms":null}`,
+      `{"ms":-1}`,
+      `{"ms":500,"seconds":5}`,
+      `[]`,
+      `null`,
+      "",
+    ]
+    for body in bodies { expect anonymous().post("/focus", body).status() == 400 }
+    expect Peers.lit_at is none and Peers.burns_ms.is_empty()
+
+    expect focus_for(1000).status() == 200
+    wait(300ms)
+    for body in bodies { expect anonymous().post("/focus", body).status() == 400 }
+    wait(2s)
+    expect Peers.burns_ms == [1000]
+  })
+}
+
+test "the focus light can last from 1 ms to ten minutes" {
+  with_exact_times(() => {
+    ms = each(1, 600_000)
+    expect focus_for(ms).status() == 200
+    for _ in 0..2 { wait(6m) }
+    expect Peers.burns_ms == [ms]
+  })
+}
+
+test "a run is refused while the focus light is on, but a plan isn't" {
+  with_exact_times(() => {
+    expect focus_for(1000).status() == 200
+    plan_id = add_print()
+    refused = post_run(plan_id)
+    expect refused.status() == 409 and refused.text_at("error") == "busy"
+    wait(2s)
+    expect anonymous().get("/runs").int_at("items.size") == 0
+    expect post_run(plan_id).status() == 202
+    wait(10s)
+    expect Peers.burns_ms == [1000, 2000, 2520, 1000]
+  })
+}
+
+test "the focus light is refused in a step and in a pause, and doesn't come on later" {
+  with_exact_times(() => {
+    id = start_print()
+    wait(each(0ms, 1s, 2500ms, 7s))
+    refused = focus_for(100)
+    expect refused.status() == 409 and refused.text_at("error") == "busy" and not is_focusing()
+    wait(10s)
+    expect Peers.burns_ms == [2000, 2520, 1000] and Peers.lit_at is none
+    expect statuses(id) == ["completed", "completed", "completed", "completed"]
+  })
+}

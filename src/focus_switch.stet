@@ -1,0 +1,42 @@
+// How a request for the focus light reaches the timer, which answers it whatever else it's doing.
+// One that was left waiting could light the lamp much later, on paper that's still on the easel.
+import error
+import tasks
+import server/mailbox
+import ./state
+
+pub type Wish = on(time: Duration, asked_at: MonotonicTime)
+
+// The reply is none if the wish was carried out.
+pub shared port FocusSwitch = mailbox.Mailbox<Wish, error.Error?>
+
+pub type Indicator { is_lit: Bool }
+
+// Whether the relay has confirmed the focus light's "on", and no "off" since.
+pub shared port FocusLight = Indicator { is_on, set }
+
+pub fn indicator() -> Indicator { Indicator { is_lit: false } }
+
+pub fn Indicator.is_on(self) -> Bool { @is_lit }
+
+pub fn Indicator.set(edit self, is_lit: Bool) { @is_lit = is_lit }
+
+pub fn relay_failed() -> error.Error { error.new(502, code: "relay_failed") }
+
+pub fn shutting_down() -> error.Error { error.new(503, code: "shutting_down") }
+
+// Answers requests without touching the lamp, until this task is canceled.
+pub fn answer_during_run() {
+  while mailbox.receive(FocusSwitch) is some((ticket, _)) {
+    FocusSwitch.reply(ticket, error.conflict("A run is under way.", code: "busy"))
+  }
+}
+
+// Refuses to light a lamp that's in doubt, for this long.
+pub fn refuse_in_doubt(time: Duration) {
+  tasks.limit_waits(time, () => {
+    while mailbox.receive(FocusSwitch) is some((ticket, _)) {
+      FocusSwitch.reply(ticket, state.lamp_in_doubt())
+    }
+  })
+}
