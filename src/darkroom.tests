@@ -124,6 +124,8 @@ pub fn focus_for(ms: Int) -> Reply {
   anonymous().post("/focus", json.object().put("ms", ms).finish())
 }
 
+pub fn focus_off() -> Reply { anonymous().post("/focus/off", "") }
+
 pub fn is_focusing() -> Bool {
   shown = anonymous().get("/focus")
   expect shown.status() == 200

@@ -3,8 +3,9 @@ import error
 import logging
 import tasks
 import server/mailbox { Ticket }
-import ./focus_switch { FocusLight, FocusSwitch, Wish, relay_failed, shutting_down }
+import ./focus_switch { FocusLight, FocusSwitch, Wish, relay_failed, reply_to_off, shutting_down }
 import ./lamp
+import ./recovery
 import ./relay { Relay }
 import ./state { save_progress }
 
@@ -27,16 +28,33 @@ pub fn light(enlarger: Relay, ticket: Ticket, time: Duration) {
 
   FocusLight.set(true)
   FocusSwitch.reply(ticket, none)
-  burn(lit.on.sent, time)
+  off_ticket = burn(lit.on.sent, time)
   is_off = lit.put_out(enlarger, :completed).ending is not :relay_failed
   if is_off { FocusLight.set(false) }
+
+  // The reply waits for this save, so that a run can be asked for straight after it.
   save_ended(is_in_doubt: not is_off)
+  if off_ticket is some(asker) {
+    FocusSwitch.reply(asker, if is_off { none } else { relay_failed() })
+  }
 }
 
-// Returns once the latest time is up, or this task is canceled.
-fn burn(lit_at: MonotonicTime, first_time: Duration) {
+// Sends "off" though the focus light is out, since someone may have lit the lamp by hand. Returns
+// false if that leaves the lamp in doubt, as it may yet arrive and cut a step short.
+pub fn switch_off_again(enlarger: Relay, ticket: Ticket) -> Bool {
+  answer = enlarger.turn_off()
+  if answer is :unconfirmed { _ = recovery.try_to_save_doubt(true) }
+  FocusSwitch.reply(ticket, reply_to_off(answer))
+  answer is not :unconfirmed
+}
+
+// Returns the ticket of a request for "off", or none once the latest time is up or this task is
+// canceled.
+fn burn(lit_at: MonotonicTime, first_time: Duration) -> Ticket? {
   var deadline = lit_at + first_time
-  while next_request(deadline) is some((ticket, :on(time, asked_at))) {
+  loop {
+    (ticket, wish) = try next_request(deadline)
+    :on(time, asked_at) = wish else return ticket
     deadline = max(asked_at, lit_at) + time
     FocusSwitch.reply(ticket, none)
   }

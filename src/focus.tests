@@ -1,8 +1,8 @@
 // Scenes about the focus light, on a relay and a disk that work.
 import server/scenarios { Peers, anonymous, checkpoint, set_peer, wait }
 import ./darkroom {
-  FakeRelay, add_print, focus_for, is_focusing, post_run, start_print, statuses, wait_into_step,
-  with_exact_times,
+  FakeRelay, add_plan, add_print, focus_for, focus_off, record_of, is_focusing, post_run,
+  start_print, statuses, wait_into_step, with_exact_times,
 }
 
 with scenarios, Peers = FakeRelay {}
@@ -97,5 +97,77 @@ test "the focus light is refused in a step and in a pause, and doesn't come on l
     wait(10s)
     expect Peers.burns_ms == [2000, 2520, 1000] and Peers.lit_at is none
     expect statuses(id) == ["completed", "completed", "completed", "completed"]
+  })
+}
+
+test "I can switch the focus light off, and doing so again gives the same reply" {
+  with_exact_times(() => {
+    expect anonymous().post("/focus", `{}`).status() == 200
+    wait_into_step(0, 700ms)
+    for _ in 0..2 {
+      reply = focus_off()
+      expect reply.status() == 200 and reply.body == `{"on":false}`
+      expect Peers.lit_at is none and Peers.burns_ms == [700] and not is_focusing()
+    }
+  })
+}
+
+test "the time of a focus light that I switched off doesn't end the next one" {
+  with_exact_times(() => {
+    expect focus_for(1000).status() == 200
+    wait_into_step(0, 300ms)
+    expect focus_off().status() == 200
+    wait(200ms)
+    expect focus_for(2000).status() == 200
+    wait(3s)
+    expect Peers.burns_ms == [300, 2000]
+  })
+}
+
+test "focusing leaves no plan, run or exposure, and I can print straight after it" {
+  with_exact_times(() => {
+    since = checkpoint()
+    expect anonymous().post("/focus", `{}`).status() == 200
+    wait_into_step(0, 400ms)
+    expect focus_off().status() == 200
+    for path in ["/plans", "/runs"] { expect anonymous().get(path).int_at("items.size") == 0 }
+    expect not since.was_logged("exposure")
+
+    id = post_run(add_plan("/prints", `{"base_ms":1000}`)).text_at("id")
+    wait(3m)
+    expect Peers.burns_ms == [400, 1000]
+    expect record_of(id).text_at("status") == "completed"
+    expect record_of(id).int_at("steps.0.burned_ms") == 1000
+    expect anonymous().get("/runs").int_at("items.size") == 1
+  })
+}
+
+test "switching the focus light off during a run leaves the run's lamp alone" {
+  with_exact_times(() => {
+    id = start_print()
+    wait(each(0ms, 1s, 2500ms, 7s))
+    reply = focus_off()
+    expect reply.status() == 200 and reply.body == `{"on":false}`
+    wait(10s)
+    expect Peers.burns_ms == [2000, 2520, 1000]
+    expect statuses(id) == ["completed", "completed", "completed", "completed"]
+  })
+}
+
+test "switching the focus light off puts out a lamp that was lit by hand" {
+  with_exact_times(() => {
+    Peers.lit_at = Moment.epoch()
+    expect focus_off().status() == 200 and Peers.lit_at is none
+  })
+}
+
+test "a slow relay's replies wait for it, and its steady delay doesn't change the time" {
+  with_exact_times(() => {
+    set_peer("relay", :slow(300ms))
+    expect focus_for(1000).status() == 200 and Peers.lit_at is not none
+    wait(2s)
+    expect Peers.burns_ms == [1000]
+    expect focus_for(1000).status() == 200
+    expect focus_off().status() == 200 and Peers.lit_at is none
   })
 }

@@ -7,6 +7,7 @@ import ./focus_switch { FocusLight, FocusSwitch, Wish, shutting_down }
 
 pub fn add_routes(edit router: http.Router<()>) {
   router.write("POST /focus", switch_on)
+  router.write("POST /focus/off", switch_off)
   router.read("GET /focus", show)
 }
 
@@ -19,6 +20,11 @@ data NewFocus is Json { ms: FocusMs = 120_000 }
 fn switch_on(_: Anyone<NoLimit>, new: NewFocus) -> FocusView {
   ask_timer(:on(Duration.from_ms(new.ms), Clock.monotonic()))
   FocusView { on: true }
+}
+
+fn switch_off(_: Anyone<NoLimit>) -> FocusView {
+  ask_timer(:off)
+  FocusView { on: false }
 }
 
 // Fails unless the timer carries the wish out. At shutdown, it closes the switch.

@@ -2,10 +2,11 @@
 // One that was left waiting could light the lamp much later, on paper that's still on the easel.
 import error
 import tasks
-import server/mailbox
+import server/mailbox { Ticket }
+import ./relay { Answer }
 import ./state
 
-pub type Wish = on(time: Duration, asked_at: MonotonicTime)
+pub type Wish = on(time: Duration, asked_at: MonotonicTime) | off
 
 // The reply is none if the wish was carried out.
 pub shared port FocusSwitch = mailbox.Mailbox<Wish, error.Error?>
@@ -25,18 +26,29 @@ pub fn relay_failed() -> error.Error { error.new(502, code: "relay_failed") }
 
 pub fn shutting_down() -> error.Error { error.new(503, code: "shutting_down") }
 
+// Returns the reply to a request for "off", from what the relay said to it.
+pub fn reply_to_off(answer: Answer) -> error.Error? {
+  if answer is :confirmed { none } else { relay_failed() }
+}
+
 // Answers requests without touching the lamp, until this task is canceled.
 pub fn answer_during_run() {
-  while mailbox.receive(FocusSwitch) is some((ticket, _)) {
-    FocusSwitch.reply(ticket, error.conflict("A run is under way.", code: "busy"))
+  while mailbox.receive(FocusSwitch) is some((ticket, wish)) {
+    FocusSwitch.reply(ticket, match wish {
+      :on(_, _) => error.conflict("A run is under way.", code: "busy")
+      :off => none
+    })
   }
 }
 
-// Refuses to light a lamp that's in doubt, for this long.
-pub fn refuse_in_doubt(time: Duration) {
+// Waits up to this long for a request for "off", and refuses any to light a lamp that's in doubt.
+pub fn wait_for_off(time: Duration) -> Ticket? {
   tasks.limit_waits(time, () => {
-    while mailbox.receive(FocusSwitch) is some((ticket, _)) {
+    while mailbox.receive(FocusSwitch) is some((ticket, wish)) {
+      if wish is :off { return ticket }
       FocusSwitch.reply(ticket, state.lamp_in_doubt())
     }
+
+    none
   })
 }

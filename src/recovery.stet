@@ -1,7 +1,8 @@
 // Getting back to a dark lamp after a crash, or after a command that the relay didn't confirm.
 import logging
 import tasks
-import ./focus_switch { FocusLight }
+import server/mailbox { Ticket }
+import ./focus_switch { FocusLight, FocusSwitch, reply_to_off }
 import ./lamp { Exposure }
 import ./relay { Relay, max_command_delay }
 import ./state { database, save_progress }
@@ -40,10 +41,12 @@ pub fn make_lamp_safe(enlarger: Relay, unsaved: Exposure? = none) -> Bool {
 
   logging.warn("the lamp may be on, so it's being switched off")
   var quiet_from = Clock.monotonic() + max_command_delay
+  var asker: Ticket? = none  // Whoever is waiting to hear how the next "off" goes.
   while not tasks.is_canceled() {
     is_quiet = Clock.monotonic() >= quiet_from
     answer = enlarger.turn_off()
     if answer is :confirmed { FocusLight.set(false) }
+    if asker is some(ticket) { FocusSwitch.reply(ticket, reply_to_off(answer)) }
     if answer is :unconfirmed { quiet_from = Clock.monotonic() + max_command_delay }
 
     is_safe = is_quiet and answer is :confirmed
@@ -52,7 +55,7 @@ pub fn make_lamp_safe(enlarger: Relay, unsaved: Exposure? = none) -> Bool {
       return true
     }
 
-    focus_switch.refuse_in_doubt(1s)
+    asker = focus_switch.wait_for_off(1s)
   }
 
   false

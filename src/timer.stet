@@ -89,9 +89,14 @@ fn take_next_turn(enlarger: Relay) -> Bool {
   }
 
   if tasks.is_canceled() { return false }
-  (ticket, :on(time, _)) = wait_for_work() else return true
-  focus.light(enlarger, ticket, time)
-  true
+  (ticket, wish) = wait_for_work() else return true
+  match wish {
+    :on(time, _) => {
+      focus.light(enlarger, ticket, time)
+      true
+    }
+    :off => focus.switch_off_again(enlarger, ticket) or recovery.make_lamp_safe(enlarger)
+  }
 }
 
 // Returns a request for the focus light. Returns none if the saved state may have work for the
