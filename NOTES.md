@@ -89,7 +89,7 @@
 - `POST /focus/off` during a run is 200, and sends the relay nothing. At any other time it sends "off",
   even if the focus light is off. If that may yet arrive late, the lamp is in doubt, and a run that was
   accepted meanwhile is `interrupted`, with no light.
-- The reply to `POST /focus/off` waits up to 5 s to save that the light is out, so that a run can follow.
+- The reply to `POST /focus/off` waits to save that the light is out, so that a run can follow.
   It's 502 if the first "off" wasn't confirmed, even if a later one was.
 - `GET /focus` says that it's on from a confirmed "on" until a confirmed "off", or a restart. A run's
   light doesn't count.

@@ -3,7 +3,7 @@ import error
 import logging
 import tasks
 import server/mailbox { Ticket }
-import ./focus_switch { FocusLight, FocusSwitch, Wish, relay_failed, reply_to_off, shutting_down }
+import ./focus_switch { FocusLight, FocusSwitch, Wish, outcome_of, shutting_down }
 import ./lamp
 import ./recovery
 import ./relay { Relay }
@@ -13,21 +13,21 @@ import ./state { save_progress }
 // the disk fails, the saved state is left to call for a recovery.
 pub fn light(enlarger: Relay, ticket: Ticket, time: Duration) {
   // It's saved as begun first, so that a restart after a crash puts it out.
-  if save_begun() is some(refusal) { return FocusSwitch.reply(ticket, refusal) }
+  if save_begun() is some(refusal) { return FocusSwitch.reply(ticket, :refused(refusal)) }
   if tasks.is_canceled() {  // The cancel came during that save.
     save_ended(is_in_doubt: false)
-    return FocusSwitch.reply(ticket, shutting_down())
+    return FocusSwitch.reply(ticket, :refused(shutting_down()))
   }
 
   lit = lamp.light_up(enlarger)
   if lit.answer is not :confirmed {
     _ = lit.put_out(enlarger, :relay_failed)
     save_ended(is_in_doubt: true)
-    return FocusSwitch.reply(ticket, relay_failed())
+    return FocusSwitch.reply(ticket, :relay_failed)
   }
 
   FocusLight.set(true)
-  FocusSwitch.reply(ticket, none)
+  FocusSwitch.reply(ticket, :done)
   off_ticket = burn(lit.on.sent, time)
   is_off = lit.put_out(enlarger, :completed).ending is not :relay_failed
   if is_off { FocusLight.set(false) }
@@ -35,7 +35,7 @@ pub fn light(enlarger: Relay, ticket: Ticket, time: Duration) {
   // The reply waits for this save, so that a run can be asked for straight after it.
   save_ended(is_in_doubt: not is_off)
   if off_ticket is some(asker) {
-    FocusSwitch.reply(asker, if is_off { none } else { relay_failed() })
+    FocusSwitch.reply(asker, if is_off { :done } else { :relay_failed })
   }
 }
 
@@ -44,7 +44,7 @@ pub fn light(enlarger: Relay, ticket: Ticket, time: Duration) {
 pub fn switch_off_again(enlarger: Relay, ticket: Ticket) -> Bool {
   answer = enlarger.turn_off()
   if answer is :unconfirmed { _ = recovery.try_to_save_doubt(true) }
-  FocusSwitch.reply(ticket, reply_to_off(answer))
+  FocusSwitch.reply(ticket, outcome_of(answer))
   answer is not :unconfirmed
 }
 
@@ -56,7 +56,7 @@ fn burn(lit_at: MonotonicTime, first_time: Duration) -> Ticket? {
     (ticket, wish) = try next_request(deadline)
     :on(time, asked_at) = wish else return ticket
     deadline = max(asked_at, lit_at) + time
-    FocusSwitch.reply(ticket, none)
+    FocusSwitch.reply(ticket, :done)
   }
 }
 

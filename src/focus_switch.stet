@@ -8,8 +8,9 @@ import ./state
 
 pub type Wish = on(time: Duration, asked_at: MonotonicTime) | off
 
-// The reply is none if the wish was carried out.
-pub shared port FocusSwitch = mailbox.Mailbox<Wish, error.Error?>
+pub type Outcome = done | relay_failed | refused(error.Error)
+
+pub shared port FocusSwitch = mailbox.Mailbox<Wish, Outcome>
 
 pub type Indicator { is_lit: Bool }
 
@@ -22,21 +23,18 @@ pub fn Indicator.is_on(self) -> Bool { @is_lit }
 
 pub fn Indicator.set(edit self, is_lit: Bool) { @is_lit = is_lit }
 
-pub fn relay_failed() -> error.Error { error.new(502, code: "relay_failed") }
-
 pub fn shutting_down() -> error.Error { error.new(503, code: "shutting_down") }
 
-// Returns the reply to a request for "off", from what the relay said to it.
-pub fn reply_to_off(answer: Answer) -> error.Error? {
-  if answer is :confirmed { none } else { relay_failed() }
+pub fn outcome_of(answer: Answer) -> Outcome {
+  if answer is :confirmed { :done } else { :relay_failed }
 }
 
 // Answers requests without touching the lamp, until this task is canceled.
 pub fn answer_during_run() {
   while mailbox.receive(FocusSwitch) is some((ticket, wish)) {
     FocusSwitch.reply(ticket, match wish {
-      :on(_, _) => error.conflict("A run is under way.", code: "busy")
-      :off => none
+      :on(_, _) => :refused(error.conflict("A run is under way.", code: "busy"))
+      :off => :done
     })
   }
 }
@@ -46,7 +44,7 @@ pub fn wait_for_off(time: Duration) -> Ticket? {
   tasks.limit_waits(time, () => {
     while mailbox.receive(FocusSwitch) is some((ticket, wish)) {
       if wish is :off { return ticket }
-      FocusSwitch.reply(ticket, state.lamp_in_doubt())
+      FocusSwitch.reply(ticket, :refused(state.lamp_in_doubt()))
     }
 
     none

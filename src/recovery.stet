@@ -2,7 +2,7 @@
 import logging
 import tasks
 import server/mailbox { Ticket }
-import ./focus_switch { FocusLight, FocusSwitch, reply_to_off }
+import ./focus_switch { FocusLight, FocusSwitch, outcome_of }
 import ./lamp { Exposure }
 import ./relay { Relay, max_command_delay }
 import ./state { database, save_progress }
@@ -46,7 +46,7 @@ pub fn make_lamp_safe(enlarger: Relay, unsaved: Exposure? = none) -> Bool {
     is_quiet = Clock.monotonic() >= quiet_from
     answer = enlarger.turn_off()
     if answer is :confirmed { FocusLight.set(false) }
-    if asker is some(ticket) { FocusSwitch.reply(ticket, reply_to_off(answer)) }
+    if asker is some(ticket) { FocusSwitch.reply(ticket, outcome_of(answer)) }
     if answer is :unconfirmed { quiet_from = Clock.monotonic() + max_command_delay }
 
     is_safe = is_quiet and answer is :confirmed
