@@ -3,6 +3,7 @@ import error
 import logging
 import tasks
 import server/mailbox { Ticket }
+import server/saved_state
 import ./focus_switch { FocusLight, FocusSwitch, Wish, outcome_of, shutting_down }
 import ./lamp
 import ./recovery
@@ -12,7 +13,38 @@ import ./state { save_progress }
 // Lights the lamp for whoever has the ticket, and returns once it has been put out. If the relay or
 // the disk fails, the saved state is left to call for a recovery.
 pub fn light(enlarger: Relay, ticket: Ticket, time: Duration) {
+  // It never blinks, and "off" follows.
+  claim Relay.turn_on.calls.size <= 1
+  claim after Relay.turn_on(_) returned _ { Relay.turn_off called }
+
   // It's saved as begun first, so that a restart after a crash puts it out.
+  claim before Relay.turn_on(_) { last save_begun returned none }
+
+  // It's only saved as safely out if it wasn't lit, or the relay confirmed every command.
+  claim before save_ended(is_in_doubt) {
+    is_in_doubt
+      or Relay.turn_on never called
+      or (Relay.turn_on returned :confirmed
+        and Relay.turn_off called
+        and every Relay.turn_off(_) returned answer { answer is :confirmed })
+  }
+
+  // Nobody is told that it worked before the relay has confirmed the latest command.
+  claim before FocusSwitch.reply(_, outcome) {
+    outcome is not :done
+      or (Relay.turn_on returned :confirmed
+        and (burn never returned _ or last Relay.turn_off(_) returned :confirmed))
+  }
+
+  // The time counts from when "on" was sent, and no save comes between that and "off".
+  claim before burn(lit_at, first_time) {
+    first_time == time and any lamp.light_up(_) returned lit { lit_at == lit.on.sent }
+  }
+
+  claim save_begun.calls.size == 1
+  claim before save_ended(_) { Relay.turn_on never called or Relay.turn_off called }
+  claim never uses saved_state.Store except [save_begun, save_ended]
+
   if save_begun() is some(refusal) { return FocusSwitch.reply(ticket, :refused(refusal)) }
   if tasks.is_canceled() {  // The cancel came during that save.
     save_ended(is_in_doubt: false)
@@ -51,6 +83,24 @@ pub fn switch_off_again(enlarger: Relay, ticket: Ticket) -> Bool {
 // Returns the ticket of a request for "off", or none once the latest time is up or this task is
 // canceled.
 fn burn(lit_at: MonotonicTime, first_time: Duration) -> Ticket? {
+  // Each wait ends at the time that was asked for last, and none follows an "off".
+  claim before next_request(deadline) {
+    if next_request called {
+      last next_request(_) returned some((_, :on(time, asked_at)))
+        and deadline == max(asked_at, lit_at) + time
+    } else {
+      deadline == lit_at + first_time
+    }
+  }
+
+  // Nothing else ends it.
+  claim match result {
+    some(ticket) => last next_request(_) returned some((asker, :off)) and asker == ticket
+    none => last next_request(_) returned none
+  }
+
+  claim never uses tasks except [next_request, FocusSwitch.reply]
+
   var deadline = lit_at + first_time
   loop {
     (ticket, wish) = try next_request(deadline)
@@ -71,6 +121,9 @@ fn next_request(deadline: MonotonicTime) -> (Ticket, Wish)? {
 // Returns the error to reply with, unless the lamp may be lit.
 fn save_begun() -> error.Error? {
   save_progress(state => {
+    claim identical(state.plans, old state.plans) and identical(state.runs, old state.runs)
+    claim if result is none { state.is_focusing }
+
     refusal = state.refusal_to_start()
     if refusal is none { state.is_focusing = true }
     refusal
@@ -81,6 +134,9 @@ fn save_begun() -> error.Error? {
 
 fn save_ended(is_in_doubt: Bool) {
   save_progress(state => {
+    claim identical(state.plans, old state.plans) and identical(state.runs, old state.runs)
+    claim if is_in_doubt { state.is_lamp_in_doubt }
+
     state.is_focusing = false
     if is_in_doubt { state.is_lamp_in_doubt = true }
   }) catch why {

@@ -19,6 +19,7 @@ import ./stop_button { StopButton }
 // The lamp can't wait for that, so this listens for the signal itself.
 pub fn drive(enlarger: Relay) {
   claim never uses lamp.expose except [expose_steps]
+  claim never uses Relay.turn_on except [lamp.expose, focus.light]
 
   // Once no more runs can start, "off" is sent.
   claim after carry_out_runs(_) returned _ { Relay.turn_off called }
