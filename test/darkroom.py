@@ -162,6 +162,41 @@ def test_the_longest_layered_runs():
         check_area_against_relay(area, {0, at})
 
 
+def test_focusing():
+    switches.clear()
+    listed = [call("/plans?limit=1"), call("/runs?limit=1")]
+    assert call("/focus", {"ms": 600_000}) == {"on": True} and len(switches) == 1
+    assert call("/focus") == {"on": True}
+
+    asked = time.monotonic()
+    assert call("/focus", {"ms": 300}) == {"on": True}
+    answered = time.monotonic()
+    wait_until(lambda: call("/focus") == {"on": False})
+    assert [is_on for is_on, _ in switches] == [True, False], switches
+    # This allows for a busy machine. The scenes test the exact times.
+    assert asked + 0.3 <= switches[1][1] <= answered + 0.8, (asked, answered, switches)
+
+    assert call("/focus", {}) == {"on": True}
+    assert call("/focus/off", {}) == {"on": False}
+    assert [is_on for is_on, _ in switches] == [True, False, True, False], switches
+    assert [call("/plans?limit=1"), call("/runs?limit=1")] == listed
+    run_to_the_end(call("/prints", {"base_ms": 100}), pause_ms=0)
+
+
+def test_signals_while_focusing():
+    global service
+    switches.clear()
+    call("/focus", {"ms": 600_000})
+    for stray in strays:
+        service.send_signal(stray)
+    time.sleep(0.1)
+    assert call("/focus") == {"on": True} and len(switches) == 1, switches
+    terminate_service()
+    assert not switches[-1][0], "the lamp was left on"
+    service = start_service()
+    assert call("/focus") == {"on": False}
+
+
 def test_sigterm_during_an_exposure(hangs_up):
     global service
     switches.clear()
@@ -367,6 +402,8 @@ try:
     test_the_longest_run()
     test_a_layered_print()
     test_the_longest_layered_runs()
+    test_focusing()
+    test_signals_while_focusing()
     test_sigterm_during_an_exposure(hangs_up=False)
     for first, slow_command in itertools.product([signal.SIGTERM, signal.SIGINT], [True, False]):
         test_signals_all_through_a_shutdown(first, slow_command)
