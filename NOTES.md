@@ -85,7 +85,9 @@
 - If a step's light can't be saved, the run ends as `interrupted`. The light is recorded once the disk
   works again, unless the service has ended by then.
 - The focus light's time counts from when "on" is sent. Asking again while it's on sends the relay
-  nothing. Requests to switch it take turns, and an `idempotency-key` on one is ignored.
+  nothing. An `idempotency-key` is ignored.
+- Requests for the focus light take turns. So an "off" that comes while a slow disk is saving an "on"
+  waits for it, and the lamp then burns just until the relay has answered.
 - `POST /focus/off` during a run is 200, and sends the relay nothing. At any other time it sends "off",
   even if the focus light is off. If that may yet arrive late, the lamp is in doubt, and a run that was
   accepted meanwhile is `interrupted`, with no light.

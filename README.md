@@ -40,6 +40,8 @@ reach it can light the lamp.
 | `POST /plans/:id/offsets` | Adds a burn or a dodge to a print. A region's offsets add up to one total |
 | `POST /runs` | Starts exposing a plan, with `pause_ms` (5000) of dark between its steps |
 | `POST /runs/:id/stop` | Cuts a run short at once, even if nothing can be saved |
+| `POST /focus`, `POST /focus/off` | Switches the focus light on for `ms` (120000), or off |
+| `GET /focus` | Says whether the focus light is on |
 | `GET /plans/:id`, `GET /runs/:id` | Shows one |
 | `GET /plans`, `GET /runs` | Lists them, newest first. Pass `limit`, and a page's `next` as `from` |
 | `GET /healthz` | Says whether the service is up |
@@ -54,6 +56,28 @@ The log has the same numbers:
 A `completed` step has `"mistimed":true` if its `burned_ms` misses its planned time, either way, by
 more than 50 ms and also by more than 5%. So does its run, which goes on and keeps its status.
 `margin_ms` plays no part. The step's line in the log is then a `warn`, with `"mistimed":"true"`.
+
+## Focusing before you print
+With no paper on the easel, switch the lamp on to frame and focus. That makes no plan, no run and no
+`exposure` line in the log.
+
+    curl 127.0.0.1:8080/focus --json '{}'              # {"on":true}, for two minutes
+    curl 127.0.0.1:8080/focus --json '{"ms":300000}'   # Five minutes from now instead, with no blink
+    curl -X POST 127.0.0.1:8080/focus/off              # {"on":false}
+
+    # Now lay your paper on the easel, and expose it.
+    curl 127.0.0.1:8080/runs --json '{"plan":"'$PLAN'"}'
+
+The light goes out by itself, so that its heat doesn't buckle your negative. `ms` is from 1 to 600000,
+and the latest that you asked for replaces the one before, even if it's shorter.
+
+**Focusing and a run never overlap.** Each is refused with 409 `busy` during the other, even in a run's
+pauses. `POST /focus/off` doesn't touch a run's lamp, so use `POST /runs/:id/stop` for that.
+
+If the relay doesn't confirm a switch, you get 502 `relay_failed`, and **the lamp may be on.** As after a
+failed run or a crash, the service then keeps sending "off", and refuses runs and the focus light with 409
+`lamp_in_doubt` for at least 30 s. The focus light is also refused if the disk can't save that it's on,
+since a restart needs that to put it out.
 
 ## Working in layers
 Add `"layered":true` to a new strip or print, and it stays layered for life. Its `areas` have each one's
@@ -123,9 +147,10 @@ The relay can't switch itself off, so the lamp depends on the service.
 - **Freezing it.** That's SIGSTOP, SIGTTIN, SIGTTOU (which a background job gets if it logs to a
   terminal under `stty tostop`) or a debugger. The lamp stays as it is until the service is resumed.
 - **A disk that hangs in a write,** as a dead network mount does. That freezes the service if you save
-  a plan in mid-step, and even a stop has to wait for it. So keep the data on a local disk.
+  a plan while the lamp is lit, and even a stop has to wait for it. So keep the data on a local disk.
 - **A machine that sleeps in mid-step.** The lamp burns on, and `burned_ms` leaves the sleep out, so
-  the step isn't marked `mistimed` either. **Don't close a laptop's lid to hide its screen.**
+  the step isn't marked `mistimed` either. The focus light burns on too. **Don't close a laptop's lid to
+  hide its screen.**
 
 ## What's proved
 **Plans**
@@ -166,6 +191,16 @@ The relay can't switch itself off, so the lamp depends on the service.
 - Recovery only declares a lamp safe after an "off" that the relay confirmed. It's only tested that
   nothing else ends the doubt, and that recovery waits 30 s for stray commands.
 
+**The focus light**
+- Each time that it's lit, that's saved first, and "on" is sent once and then "off", unless the service
+  crashes in between. It makes no save between those two.
+- Meanwhile the timer only waits for your next request, with the time that you last asked for as its deadline,
+  and never waits again after your "off". That a wait ends at its deadline, and no sooner unless a request
+  or a shutdown comes, is only tested.
+- Its "on" and "off" are only reported as done once the relay has confirmed them, and it's only saved as
+  safely out if the relay confirmed every command. An "off" for a light that's already out is only tested.
+- The saves that begin and end it change no plan and no run. That it logs no `exposure` is only tested.
+
 **The stored data.** No route, and nothing that the timer does, can break these rules. The proofs
 rely on the store's library, and the store also checks the rules at every change. Rows that were saved
 before a rule was added aren't checked again.
@@ -173,7 +208,8 @@ before a rule was added aren't checked again.
   patches' offsets, and increase. A layered plan's steps add up to each area's total.
 - No plan is removed or changed, except that a print gains offsets, and it stays layered or not.
 - A run starts with its plan's steps and areas, and keeps them. It never starts while an earlier one is
-  under way or the lamp is in doubt, and one that ends as `relay_failed` leaves the lamp in doubt.
+  under way, the focus light is on or the lamp is in doubt, and one that ends as `relay_failed` leaves the
+  lamp in doubt. Focusing never starts during a run, or while the lamp is in doubt.
 - A run has no more exposures than steps. This rests on checks at run time, that a step is the run's
   next before its lamp is lit, and that it has begun before it's recorded.
 - No change removes a run, alters a recorded exposure, or edits a run that has ended.
@@ -193,6 +229,9 @@ before a rule was added aren't checked again.
   date and lost or late commands, and test/darkroom.py runs the built program in real time.
 - It's only tested that a stop doesn't wait for a sync, and ends no other run. A scene draws when it
   comes and what the disk is doing, and test/darkroom.py stops a service that can write no file.
+- It's only tested that requests for the focus light are read correctly and reach the timer, that one is
+  refused at once in a run, and that `GET /focus` is right. Scenes draw any mix of requests, alone, around a
+  run and around SIGTERM, and a simulation adds crashes and failures of the relay and the disk.
 - It's only tested that hang-ups, Ctrl-Z, SIGUSR1, SIGUSR2 and SIGALRM change nothing. Scenes send any
   mix of them around a SIGTERM or Ctrl-C at any point in a run. test/darkroom.py sends real ones, which
   is the only test that Ctrl-Z suspends nothing, and closes a real terminal and a real pipe.
