@@ -76,8 +76,9 @@ pauses. `POST /focus/off` doesn't touch a run's lamp, so use `POST /runs/:id/sto
 
 If the relay doesn't confirm a switch, you get 502 `relay_failed`, and **the lamp may be on.** As after a
 failed run or a crash, the service then keeps sending "off", and refuses runs and the focus light with 409
-`lamp_in_doubt` for at least 30 s. The focus light is also refused if the disk can't save that it's on,
-since a restart needs that to put it out.
+`lamp_in_doubt` for at least 30 s. A run that was accepted during that switch is `interrupted`, with no
+light. The focus light is also refused if the disk can't save that it's on, since a restart needs that to
+put it out.
 
 ## Working in layers
 Add `"layered":true` to a new strip or print, and it stays layered for life. Its `areas` have each one's
