@@ -158,59 +158,64 @@ The relay can't switch itself off, so the lamp depends on the service.
 - Each area's total is base × 2^offset, to the nearest millisecond. A region's offset is the sum of
   all that were added to it, and no order of adding them gives it another total.
 - The steps that light an area add up to exactly that total. Without layers, it has one step of its own.
-  Which areas an action lights is a definition that these proofs share with the code, and is only tested.
-- A print has the base, and then one area for each region, in the order they were first named. The
-  planner refuses it exactly when it has over 200 offsets, or a total that isn't from 1 ms to a day, or
-  is layered and has dodges that add up to more than its base. Which error you get is only tested.
-- A layered print's steps are at most one `expose`, then its dodges and then its burns, each lasting its
-  region's difference from the base. A layered strip's are an `expose`, and then a `cover` for each patch
-  but the last. The words that are shown and logged for a step's action and name are only tested.
+  These proofs take it as given which areas an `expose`, `cover`, `dodge` or `burn` lights. That's only tested.
+- A print has the base, and then one area for each region, in the order they were first named. It's
+  refused exactly when it has over 200 offsets, or a total that isn't from 1 ms to a day, or is layered
+  and has dodges that add up to more than its base. Which error you get is only tested.
+- A layered print's steps are worked out as at most one `expose`, then its dodges and then its burns.
+  Each dodge or burn lasts its region's difference from the base. A layered strip's are an `expose`, and
+  then a `cover` for each patch but the last. It's only tested that the saved plan keeps that order, and
+  that each step is shown and logged with the right action and name.
 - A strip has the patches that were asked for, at the offsets that were asked for. If it goes up,
-  from a first patch of 18 ms or more to a last of a day or less, its totals strictly increase and the
-  planner accepts it, layered or not. Any other strip is checked on every call, and refused if they
-  don't increase.
+  from a first patch of 18 ms or more to a last of a day or less, its totals strictly increase and it's
+  accepted, layered or not. Any other strip is checked on every call, and refused if they don't increase.
 
-**The lamp**
+**A run's light.** These are about the commands that a step itself sends. They don't prove that nothing
+else switches the lamp meanwhile, such as `POST /focus/off` or a command that reaches the relay late.
 - A run's steps are exposed in order and at most once, each is timed by its own length, and none
-  follows one that didn't complete. The timer only calls a run `completed` if every step was.
-- An exposure sends "on" once and then "off", unless the service crashes in between. Unless it
-  reports that the relay failed, the relay confirmed that "off".
-- "Off" isn't sent until the step's time has passed on the service's clock, counting from just before
-  "on" was sent, unless "on" failed or the step was cut short. Meanwhile the exposure only sleeps for
-  the time that's left. That the machine wakes it promptly is only tested. "Off" also waits for the
-  answer to "on", so a slow relay can make a step last longer.
+  follows one that didn't complete. The run is only judged `completed` if every step was.
+- A step sends "on" once and then "off", unless the service crashes in between. Unless it reports that
+  the relay failed, the relay confirmed that "off".
+- A step doesn't send "off" until its time has passed on the service's clock, counting from just before
+  it sent "on", unless "on" failed or the step was cut short. It only sleeps for the time that's left, but
+  that it wakes promptly is only tested. It also waits for the answer to "on", so a slow relay can make
+  it last longer.
 - The true burn is within `margin_ms` of `burned_ms`, if the relay switched between each command and
-  its answer. The clock is read on both sides of those, and the margin is at most 1.5 ms more than the
-  average wait for the answers.
-- Each exposure is handed unchanged to the log and then to the store, and a step's view has the light
-  that's stored for it. Writing the log's line and the row, saving it again after a disk failure, and
-  putting the views into a reply are only tested.
-- A step's view is marked `mistimed` exactly when it completed and missed its time by over 50 ms and
-  over 5%, and a run's view exactly when one of its steps is. The warning in the log is only tested.
-- In a layered run, if each step's record is true, so is the light in each area's view, as the sum of
-  just the steps that lit it. It's `at_least_ms` exactly when one of those steps has that.
-- Recovery only declares a lamp safe after an "off" that the relay confirmed. It's only tested that
-  nothing else ends the doubt, and that recovery waits 30 s for stray commands.
+  its answer. The margin is at most 1.5 ms more than the average wait for the answers.
+- What was measured for a step is passed unchanged to the log and then to the stored data, and the step
+  shows the light that's stored for it.
+- A step is marked `mistimed` exactly when it completed and missed its time by over 50 ms and over 5%,
+  and a run exactly when one of its steps is.
+- In a layered run, if each step's record is true, so is the light that's shown for each area, as the sum
+  of just the steps that lit it. It's `at_least_ms` exactly when one of those steps has that.
+- Recovery from a crash or a failure only ends `lamp_in_doubt` after an "off" that the relay confirmed.
+  It's only tested that it waits 30 s first, and that nothing else ends the doubt.
+
+For all of these, the last stage is only tested: writing the log's line and its warning, saving the
+light and the run's status, saving again after a disk failure, and sending the reply.
 
 **The focus light**
-- Each time that it's lit, that's saved first, and "on" is sent once and then "off", unless the service
-  crashes in between. It makes no save between those two.
-- Meanwhile the timer only waits for your next request, with the time that you last asked for as its deadline,
-  and never waits again after your "off". That a wait ends at its deadline, and no sooner unless a request
-  or a shutdown comes, is only tested.
-- Its "on" and "off" are only reported as done once the relay has confirmed them, and it's only saved as
-  safely out if the relay confirmed every command. An "off" for a light that's already out is only tested.
-- The saves that begin and end it change no plan and no run. That it logs no `exposure` is only tested.
+- Each time that it's lit, "on" is sent once and then "off", unless the service crashes in between. It
+  saves nothing between those two.
+- It goes out when you switch it off or when its latest time is up, but only part of that is proved. Each
+  wait for your next request is set to end at the time that you last asked for, and there's no more waiting
+  for requests once your "off" is received. **That the lamp then goes out on time is only tested.**
+- It tries to save that it's on before it's lit. That a failed save keeps it dark is only tested.
+- Your "on", and the "off" that ends it, only succeed once the relay has confirmed them. Any other "off",
+  such as a second try after a 502, is only tested.
+- As it ends, it's only saved as safely out if the relay confirmed every command.
+- Its own saves change no plan and no run. That it logs no `exposure` is only tested.
 
-**The stored data.** No route, and nothing that the timer does, can break these rules. The proofs
-rely on the store's library, and the store also checks the rules at every change. Rows that were saved
-before a rule was added aren't checked again.
+**The stored data.** Nothing that the service does can break these rules. The proofs rely on the library
+that stores the data, which also checks the rules at every change. What was saved before a rule was added
+isn't checked again.
 - A saved print has just the areas that its base and offsets call for. A saved strip's totals match its
   patches' offsets, and increase. A layered plan's steps add up to each area's total.
 - No plan is removed or changed, except that a print gains offsets, and it stays layered or not.
-- A run starts with its plan's steps and areas, and keeps them. It never starts while an earlier one is
-  under way, the focus light is on or the lamp is in doubt, and one that ends as `relay_failed` leaves the
-  lamp in doubt. Focusing never starts during a run, or while the lamp is in doubt.
+- A run starts with its plan's steps and areas, and keeps them.
+- Neither a run nor focusing starts while the data says that a run is under way or the lamp is in doubt.
+  Nor does a run while it says that the focus light is on. A run that ends as `relay_failed` leaves the lamp
+  in doubt. That the data matches the real lamp isn't proved.
 - A run has no more exposures than steps. This rests on checks at run time, that a step is the run's
   next before its lamp is lit, and that it has begun before it's recorded.
 - No change removes a run, alters a recorded exposure, or edits a run that has ended.
