@@ -62,3 +62,60 @@ Each of these looks deliberate or is a known gap, but could spoil a sheet or a n
 - **Should every start send "off"?** I killed the service while focusing, and cut its data file in half.
   It started with 15 of 50 plans and just a warning in the log, and left the lamp on. After a clean
   shutdown, the same damage is refused with exit code 4.
+
+## 2027-01-07, a second review, of 5ca058c
+The code hasn't changed, so the four bugs above are still open. I used the same means, and looked where
+that review didn't. Times are in ms.
+
+**What I tried, and found right**
+- 150 layered runs that SIGKILL, SIGTERM or Ctrl-C ended at a drawn moment. Each step's record matched the relay.
+- An https relay, with signals to the whole process group, and with the TLS helper killed in mid-step.
+  Eight shapes of the relay's reply, and a relay's URL with a path or a query.
+- Stops and "off"s with odd keys and bodies, a repeat of a run's key after a crash, and another site's host name.
+- A second SIGTERM, SIGQUIT, `STET_LINGER`, closed standard streams, and 800 stalled clients with 256 descriptors.
+- 1,500 runs of the largest layered print, and then steps under the heaviest requests, which were at most 11 late.
+- The data folder removed, moved or overwritten in mid-step, a second copy that reaches it through a
+  link, and `POST /runs` with a sync that fails or takes 35 s.
+
+### Bugs, worst first
+**5. A second start that can't open its data cuts the first one's step short, and the record hides it.**
+- Input: run a print with a base of 5000. At 1000, start the program again on the same port and relay,
+  with a mistyped `DATA` and `DATA_THERE=1`, which the log advises. A `DATA` that names a file, or a folder
+  that can't be made, does the same.
+- Right: the step gets its 5000, as it does if the second start has the right `DATA` or a bad `PORT`, or
+  else its record is true (rule 5). NOTES.md allows an "off" when the data can't be opened, but not a false record.
+- It did: the second start sent "off" and exited, so the paper got **1002**. The record and the log say
+  `completed`, with **`burned_ms` 5000 and `margin_ms` 2**. Neither copy's log says that the lamp was switched off early.
+
+**6. With a disk that's slow to sync, the service freezes a minute after it starts, even with the lamp on.**
+- Input: each sync takes 500, and no write hangs. Start the service, on new data or old, and have the lamp
+  come on 57 s after the start. Save nothing while it's lit.
+- Right: the lamp goes out on time, as it does for a step at 40 s, and at once for a stop or SIGTERM.
+  Rules 13 and 16 say that a slow sync delays none of this, and README.md only warns of a write that hangs.
+- It did: from 60 s to about 64.5 s, with one short break, nothing switched the lamp.
+  - **A step of 5000 burned for 7489.** It's marked `mistimed`, but the sheet is spoiled.
+  - A focus light of 5000 burned for 7491.
+  - A stop, a `POST /focus/off` or a SIGTERM at 61.7 s each **left the lamp on for another 2800**.
+  - With syncs of 2000 and SIGTERM at 60.5 s, the lamp stayed on for 3500, and the exit took 19.5 s.
+- `strace -f` shows eight `fsync` calls on the main thread at 60 s, on a fast disk too. It shows such calls
+  again once about 4 MB has been saved, though I didn't get those to fall in a step.
+  `stet doc saved_state.Options` says that the store is also rewritten every 8 hours, which I didn't wait for.
+
+**7. After a relay's short outage, a slow disk keeps the lamp on, and holds up my "off" or my stop.**
+- Input: each sync takes 4000. Light the lamp for 1000, as the focus light or as a step, and have the relay
+  answer 503 to every command until 4500. At 5000, send `POST /focus/off`, or stop the run.
+- Right: the lamp is off at about 5000, as it is with a fast disk. NOTES.md says that "off" is sent every
+  second after a failure, and rules 13 and 16 say that no slow sync delays a stop or the focus light's end.
+- It did: the focus light burned until **8066**. The stop got 202 at once, and the step burned until
+  **12066**. With syncs of 8000, the relay was sent nothing from 3972 to 20076, though it worked from 4500.
+
+### For the owner to decide
+- **Should a shutdown try for longer before it leaves the lamp on?** I sent SIGTERM in mid-step, with a relay
+  that answered 503 for the next 4000. The service exited with 1 at 3167, and the lamp stayed on. NOTES.md
+  allows it up to 10 s, which would have been enough.
+- **Should `POST /focus/off` say `{"on":false}` while a run's "off" is failing?** It gave 200 with the lamp
+  still burning, 800 after the step should have ended.
+- **Should a start with an invalid setting try to put the lamp out?** After SIGKILL while focusing, a
+  restart with a bad `PORT` exited with 2 and left it on, as NOTES.md says. Bug 5 is the risk of sending "off".
+- **Is it all right that Ctrl-S loses the log?** With the terminal's output paused, SIGTERM put the lamp out
+  on time and the exit code was 0, but no `exposure` line appeared, even after Ctrl-Q.
