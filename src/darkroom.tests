@@ -98,6 +98,15 @@ pub fn start_print() -> Text {
   reply.text_at("id")
 }
 
+// Plans a print that has just one step.
+pub fn add_step(ms: Int) -> Text { add_plan("/prints", json.object().put("base_ms", ms).finish()) }
+
+pub fn start_step(ms: Int) -> Text {
+  reply = post_run(add_step(ms))
+  expect reply.status() == 202
+  reply.text_at("id")
+}
+
 // Waits until the lamp has been burning this long for a step, counting from 0.
 pub fn wait_into_step(index: Int, time: Duration) {
   // `becomes_true` looks less and less often, so it can overshoot a short time.
