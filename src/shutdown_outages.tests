@@ -1,7 +1,11 @@
 // Scenes in which the relay is failing when the service is terminated.
 import tasks
-import server/scenarios { PeerResponse, Peers, checkpoint, send_sigterm, set_peer, start, wait }
-import ./darkroom { FakeRelay, focus_for, record_of, start_step, wait_into_step, with_exact_times }
+import server/scenarios {
+  PeerResponse, Peers, checkpoint, kill, send_sigterm, set_disk_fault, set_peer, start, wait,
+}
+import ./darkroom {
+  FakeRelay, focus_for, focus_off, record_of, start_step, wait_into_step, with_exact_times,
+}
 
 with scenarios, Peers = FakeRelay {}
 
@@ -74,5 +78,82 @@ test "a shutdown doesn't wait for the relay if the lamp is dark" {
     since = checkpoint()
     expect terminate_in_outage(if is_down { :down } else { :status(503) }, 20s) < 1s
     expect since.exit_codes() == [if is_down { 0 } else { 1 }]
+  })
+}
+
+type Burning = step | focus_light | left_by_a_crash
+type Failure = refusing | erring | hanging | hanging_up
+
+table response_of(failure: Failure) -> PeerResponse {
+  :refusing   => :down
+  :erring     => :status(503)
+  :hanging    => :stall
+  :hanging_up => :drop
+}
+
+// Lights the lamp for 2 s, and then has the relay fail, so that nothing can put it out.
+fn get_lamp_stuck(burning: Burning, failure: Failure) {
+  if burning is :focus_light {
+    expect focus_for(2000).status() == 200
+  } else {
+    _ = start_step(2000)
+  }
+
+  wait_into_step(0, 100ms)
+  set_peer("relay", response_of(failure), optional: true)
+  if burning is :left_by_a_crash {
+    kill()
+    start([])
+  }
+}
+
+type LeadMs = Int where 0 <= it <= 12_000  // How long the relay has been failing, at the signal.
+type OutageMs = Int where 0 <= it <= 6000
+type SyncMs = Int where 0 <= it <= 8000
+
+test "whatever it finds under way, a shutdown puts the lamp out if the relay is back within 6 s" (
+  burning: Burning,
+  failure: Failure,
+  lead_ms: LeadMs,
+  outage_ms: OutageMs,
+  sync_ms: SyncMs,
+) {
+  with_exact_times(() => {
+    get_lamp_stuck(burning, failure)
+    set_disk_fault(:slow(Duration.from_ms(sync_ms)), optional: true)
+    wait(Duration.from_ms(lead_ms))
+    outage = Duration.from_ms(outage_ms)
+    _ = tasks.all(
+      () => terminate_in_outage(response_of(failure), outage),
+      () => {
+        // An "off" that hangs has 2 s to be answered, and the next follows 100 ms later.
+        wait(outage + if failure is :hanging { 2101ms } else { 101ms })
+        expect Peers.lit_at is none
+        set_disk_fault(:ok)
+      },
+    )
+
+    expect Peers.lit_at is none
+  })
+}
+
+test "whatever it finds under way, a shutdown gives a dead relay from 7 s to 10 s" (
+  burning: Burning,
+  failure: Failure,
+  lead_ms: LeadMs,
+  is_off_asked_for: Bool,
+) {
+  with_exact_times(() => {
+    get_lamp_stuck(burning, failure)
+    since = checkpoint()
+    (taken, _) = tasks.all(
+      () => {
+        wait(Duration.from_ms(lead_ms))
+        time_shutdown()
+      },
+      () => if is_off_asked_for { _ = focus_off() },
+    )
+
+    expect 7s <= taken < 10s and since.exit_codes() == [1]
   })
 }
