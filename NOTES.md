@@ -1,8 +1,7 @@
 # Notes
 
 ## Open questions about the spec
-- Should a run that's asked for while the focus light is on put that light out and start? For now it's
-  refused, since rule 16 says what puts the light out, and paper that's on the easel then is fogged.
+None.
 
 ## Rules that must always hold
 1. An area is a patch of a strip, a region of a print, or the base, which is the rest of the print.
@@ -13,7 +12,7 @@
 3. Each patch of my test strip, layered or not, has a longer planned total than the one before. A step
    that misses its time is marked (rule 14).
 4. The lamp is never left on, by a run or by the focus light. When the service is terminated, the lamp
-   is off before it exits.
+   is off before it exits, so long as the relay works again within 6 s of the signal.
 5. The log and the run's record tell me how much light the paper really got, even for a step that
    was cut short. "Exactly" means `burned_ms` with its `margin_ms`, or `at_least_ms` where the
    service can't know.
@@ -67,13 +66,17 @@
   any number of times. Plans and runs are never deleted.
 - A run or the focus light is refused, and not queued, while a run is under way or the service is
   shutting down. A run that's accepted just as a shutdown begins is `terminated`, with no light.
+- A run that's asked for while the focus light is on gets 409 `busy`, and the light stays on.
 - The relay has 2 s to answer. Any command that it doesn't confirm ends the run or the focus light.
 - After that, or after a crash or a failed save during either, "off" is sent every second, and both
   are refused with `lamp_in_doubt`. That lasts until the relay confirms an "off" that's sent at least
   30 s after any command that could still be on its way. A restart begins the 30 s again.
-- At shutdown "off" is sent even between runs. If the relay doesn't answer, the service gives up on
-  it within 10 s. It exits with 1 if it leaves the lamp in doubt, or can't save that a run or the focus
-  light ended.
+- At shutdown "off" is sent even between runs. While the lamp may be burning, it's repeated until one is
+  confirmed, whatever the disk is doing, and the service gives up from 7 s to 10 s after the signal. It
+  exits with 1 if it leaves the lamp in doubt, as it does after any "off" that may yet arrive, or can't
+  save that a run or the focus light ended.
+- The lamp may be burning from when "on" is sent until the relay confirms an "off" that no "on" can
+  follow. That includes a start whose data has a run under way, the focus light on or the lamp in doubt.
 - If the data can't be opened, "off" is sent once, unless another copy of the service has the data.
   After a crash it's also sent if the service can't listen. A start with an invalid setting sends
   nothing, since it ends before it can tell whether another copy is using the lamp.

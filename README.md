@@ -127,7 +127,8 @@ Once a layered plan is saved, a release from before layers won't start on that d
 
 ## Ending it
 Press Ctrl-C, or send SIGTERM. Doing so again doesn't hurry it, since it may still be waiting for the
-relay.
+relay. While the lamp may be burning, it keeps sending "off" until one is confirmed, for at least 7 s and
+less than 10 s. **If it exits with 1, look at the lamp.**
 
 **The service outlives its terminal,** so closing that doesn't end it or stop a run, and nor does
 SIGHUP. To end it then, find the process that has its port and send that SIGTERM:
@@ -145,6 +146,8 @@ The relay can't switch itself off, so the lamp depends on the service.
 - **Killing the service.** That's SIGKILL, a crash, a power cut, or a rarer signal that ends a
   program, such as SIGABRT, SIGXCPU or SIGPWR. Nothing switches the lamp off until the service starts
   again, so run it under a supervisor that restarts it.
+- **A relay that's failing at shutdown.** If it isn't back within 6 s of the signal, or acts on a late "on"
+  after the exit, the lamp stays on until the service starts again.
 - **Freezing it.** That's SIGSTOP, SIGTTIN, SIGTTOU (which a background job gets if it logs to a
   terminal under `stty tostop`) or a debugger. The lamp stays as it is until the service is resumed.
 - **A disk that hangs in a write,** as a dead network mount does. That freezes the service if you save

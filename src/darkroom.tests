@@ -99,7 +99,9 @@ pub fn start_print() -> Text {
 }
 
 // Plans a print that has just one step.
-pub fn add_step(ms: Int) -> Text { add_plan("/prints", json.object().put("base_ms", ms).finish()) }
+pub fn add_step(ms: Int) -> Text {
+  add_plan("/prints", json.object().put("base_ms", ms).finish())
+}
 
 pub fn start_step(ms: Int) -> Text {
   reply = post_run(add_step(ms))

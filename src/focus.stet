@@ -26,14 +26,14 @@ pub fn light(enlarger: Relay, ticket: Ticket, time: Duration) {
       or Relay.turn_on never called
       or (Relay.turn_on returned :confirmed
         and Relay.turn_off called
-        and every Relay.turn_off(_) returned answer { answer is :confirmed })
+        and every Relay.turn_off(_, _) returned answer { answer is :confirmed })
   }
 
   // Nobody is told that it worked before the relay has confirmed the latest command.
   claim before FocusSwitch.reply(_, outcome) {
     outcome is not :done
       or (Relay.turn_on returned :confirmed
-        and (burn never returned _ or last Relay.turn_off(_) returned :confirmed))
+        and (burn never returned _ or last Relay.turn_off(_, _) returned :confirmed))
   }
 
   // The time counts from when "on" was sent, and no save comes between that and "off".

@@ -2,9 +2,9 @@
 import tasks
 import ./light { Light, Measurement, Window }
 import ./relay { Answer, Relay }
+import ./shutdown { Shutdown }
 
-// How long "off" is repeated. With one "on" before it and a last "off" after it, a shutdown still
-// fits in the 10 s that many supervisors allow.
+// How long "off" is repeated before the light is recorded, unless a shutdown takes over.
 const off_patience = 3s
 
 // It's `relay_failed` if any command went unconfirmed, even if a later try worked.
@@ -17,10 +17,10 @@ pub fn expose(enlarger: Relay, time: Duration) -> Exposure {
   claim after Relay.turn_on(_) returned _ { Relay.turn_off called }
   claim Relay.turn_on.calls.size == 1
   claim Lit.put_out returned result
-  claim if result.ending is not :relay_failed { last Relay.turn_off(_) returned :confirmed }
+  claim if result.ending is not :relay_failed { last Relay.turn_off(_, _) returned :confirmed }
 
   // "Off" isn't sent before the time is up, unless "on" failed or the wait was canceled.
-  claim before Relay.turn_off(_) {
+  claim before Relay.turn_off(_, _) {
     not Relay.turn_on returned :confirmed or sleep returned false or any now returned at {
       any light_up(_) returned started { at >= started.on.sent + time }
     }
@@ -35,12 +35,19 @@ pub fn expose(enlarger: Relay, time: Duration) -> Exposure {
       and any light_up(_) returned started { length > 0s and at + length == started.on.sent + time }
   }
 
-  claim never uses tasks except [sleep, repeat_off, Relay.turn_on, Relay.turn_off]
+  claim never uses tasks except [
+    sleep,
+    repeat_off,
+    shutdown.insist_on_off,
+    Shutdown.note_left_burning,
+    Relay.turn_on,
+    Relay.turn_off,
+  ]
 
   // The ending says which of those happened.
   claim (result.ending is :relay_failed)
     == (not Relay.turn_on returned :confirmed
-      or any Relay.turn_off(_) returned answer { answer is not :confirmed })
+      or any Relay.turn_off(_, _) returned answer { answer is not :confirmed })
   claim if result.ending is not :relay_failed {
     (result.ending is :cut_short) == sleep returned false
   }
@@ -86,13 +93,13 @@ pub fn light_up(enlarger: Relay) -> Lit {
 
 pub fn Lit.put_out(take self, enlarger: Relay, ending: Ending) -> Exposure {
   // What's measured runs from a time before the first "off" to one after an "off" was confirmed.
-  claim before Relay.turn_off(_) { now called }
+  claim before Relay.turn_off(_, _) { now called }
   claim before light.measure(on, off) {
     on == @on
       and @answer is :confirmed
       and now.calls.first()?.result == off.sent
-      and last Relay.turn_off(_) returned :confirmed
-      and after Relay.turn_off(_) returned _ { now returned off.answered }
+      and last Relay.turn_off(_, _) returned :confirmed
+      and after Relay.turn_off(_, _) returned _ { now returned off.answered }
   }
 
   // The light is that measurement, or else no more than is certain.
@@ -112,8 +119,14 @@ pub fn Lit.put_out(take self, enlarger: Relay, ending: Ending) -> Exposure {
   Lit { on, answer } = take self
   sent = now()
   is_prompt = enlarger.turn_off() is :confirmed
-  is_off = is_prompt or repeat_off(enlarger, sent + off_patience)
+  is_off = is_prompt
+    or repeat_off(enlarger, sent + off_patience)
+    or (answer is not :not_sent and shutdown.insist_on_off(enlarger))
   off = Window { sent, answered: now() }
+  if answer is :unconfirmed or (answer is :confirmed and not is_off) {
+    Shutdown.note_left_burning(may_be_lit_late: answer is :unconfirmed)
+  }
+
   given: Light = match answer {
     :confirmed if is_off => :measured(light.measure(on, off))
     :confirmed => :at_least((off.sent - on.answered).ms())
@@ -124,11 +137,11 @@ pub fn Lit.put_out(take self, enlarger: Relay, ending: Ending) -> Exposure {
   Exposure { ending: if is_prompt { ending } else { :relay_failed }, light: given }
 }
 
-// Returns whether the relay confirmed "off" before the deadline.
+// Returns whether the relay confirmed "off" before the deadline, or a shutdown.
 fn repeat_off(enlarger: Relay, deadline: MonotonicTime) -> Bool {
-  while now() < deadline {
+  while now() < deadline and not shutdown.has_begun() {
     if enlarger.turn_off() is :confirmed { return true }
-    _ = tasks.uncanceled(1s, () => tasks.sleep(100ms))
+    relay.pause_before_retry()
   }
 
   false

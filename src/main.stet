@@ -19,6 +19,7 @@ import ./plan_routes
 import ./recovery
 import ./relay { Relay }
 import ./run_routes
+import ./shutdown { Shutdown }
 import ./state { database }
 import ./stop_button { StopButton }
 import ./timer
@@ -59,9 +60,10 @@ fn main() -> u8 {
 }
 
 // SIGTERM and Ctrl-C end the process on the spot until some task waits for them, and the server
-// only does that once it listens. This keeps an earlier one for it, and never returns by itself.
+// only does that once it listens. This keeps an earlier one for it, tells the timer, and never
+// returns by itself.
 fn catch_shutdown() {
-  _ = Signal.wait_for_term()
+  if Signal.wait_for_term() is :stop { Shutdown.begin(Clock.monotonic()) }
   _ = tasks.sleep(forever)
 }
 

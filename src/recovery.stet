@@ -5,6 +5,7 @@ import server/mailbox { Ticket }
 import ./focus_switch { FocusLight, FocusSwitch, outcome_of }
 import ./lamp { Exposure }
 import ./relay { Relay, max_command_delay }
+import ./shutdown { Shutdown }
 import ./state { database, save_progress }
 
 pub fn is_needed() -> Bool {
@@ -34,7 +35,7 @@ pub fn is_needed_at_start() -> Bool { not Startup.take_clean_start() and is_need
 pub fn make_lamp_safe(enlarger: Relay, unsaved: Exposure? = none) -> Bool {
   // The doubt only ends on an "off" that the relay confirmed.
   claim before try_to_save_doubt(is_in_doubt, _) {
-    is_in_doubt or last Relay.turn_off(_) returned :confirmed
+    is_in_doubt or last Relay.turn_off(_, _) returned :confirmed
   }
 
   claim if result { last try_to_save_doubt(false, _) returned true }
@@ -43,9 +44,14 @@ pub fn make_lamp_safe(enlarger: Relay, unsaved: Exposure? = none) -> Bool {
   var quiet_from = Clock.monotonic() + max_command_delay
   var asker: Ticket? = none  // Whoever is waiting to hear how the next "off" goes.
   while not tasks.is_canceled() {
-    is_quiet = Clock.monotonic() >= quiet_from
+    sent = Clock.monotonic()
+    is_quiet = sent >= quiet_from
     answer = enlarger.turn_off()
-    if answer is :confirmed { FocusLight.set(false) }
+    if answer is :confirmed {
+      FocusLight.set(false)
+      Shutdown.note_off(sent)
+    }
+
     if asker is some(ticket) { FocusSwitch.reply(ticket, outcome_of(answer)) }
     if answer is :unconfirmed { quiet_from = Clock.monotonic() + max_command_delay }
 

@@ -21,12 +21,16 @@ pub fn from_settings() -> Relay {
   at(settings.url("RELAY_URL") else fail settings.invalid("RELAY_URL", "it isn't set"))
 }
 
-pub fn Relay.turn_on(self) -> Answer { @switch(true) }
+pub fn Relay.turn_on(self) -> Answer { @switch(true, answer_timeout) }
 
-pub fn Relay.turn_off(self) -> Answer { @switch(false) }
+pub fn Relay.turn_off(self, timeout: Duration = answer_timeout) -> Answer {
+  @switch(false, timeout)
+}
+
+pub fn pause_before_retry() { _ = tasks.uncanceled(1s, () => tasks.sleep(100ms)) }
 
 // Sends one command. A shutdown doesn't cancel it, since that would leave the lamp in doubt.
-fn Relay.switch(self, is_on: Bool) -> Answer {
+fn Relay.switch(self, is_on: Bool, timeout: Duration) -> Answer {
   // With `status_only` each command has a new connection, so "on" and "off" take equally long, and
   // "off" never goes to a connection that died during the exposure.
   command = web.Request {
@@ -36,7 +40,7 @@ fn Relay.switch(self, is_on: Bool) -> Answer {
     max_body: 0,
   }
 
-  sent = tasks.uncanceled(answer_timeout, () => @api.send("/lamp", command))
+  sent = tasks.uncanceled(timeout, () => @api.send("/lamp", command))
   if sent.status() is some(200..=299) { return :confirmed }
 
   logging.warn("the relay didn't confirm a command", [("on", "{is_on}"), ("why", "{sent}")])

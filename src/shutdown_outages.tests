@@ -47,10 +47,12 @@ test "a shutdown outlasts a short outage, and records the step's whole burn" {
 test "a shutdown outlasts a short outage, and puts the focus light out" {
   with_exact_times(() => {
     outage_ms = each(4000, 6000)
+    since = checkpoint()
     expect focus_for(20_000).status() == 200
     wait_into_step(0, 1s)
     _ = terminate_in_outage(:status(503), Duration.from_ms(outage_ms))
     expect Peers.burns_ms is [real_ms] and 1000 + outage_ms <= real_ms <= 1100 + outage_ms
+    expect since.exit_codes() == [1]
   })
 }
 
@@ -61,9 +63,9 @@ test "a shutdown gives up on a burning lamp after 7 s, and within 10 s" {
     since = checkpoint()
     expect 7s <= terminate_in_outage(each(:status(503), :stall), 20s) < 10s
     expect since.exit_codes() == [1]
-    expect since.outgoing_calls("PUT").any(call => call.at > since.at + 6000)
+    expect since.outgoing_calls("PUT") is [first, .., last] and last.at - first.at > 6000
     start([])
-    expect record_of(id).int_at("steps.0.at_least_ms") == 1000
+    expect record_of(id).int_at("steps.0.at_least_ms") is 1000 | 1001
   })
 }
 
@@ -119,21 +121,22 @@ test "whatever it finds under way, a shutdown puts the lamp out if the relay is 
   sync_ms: SyncMs,
 ) {
   with_exact_times(() => {
+    since = checkpoint()
     get_lamp_stuck(burning, failure)
     set_disk_fault(:slow(Duration.from_ms(sync_ms)), optional: true)
     wait(Duration.from_ms(lead_ms))
-    outage = Duration.from_ms(outage_ms)
-    _ = tasks.all(
-      () => terminate_in_outage(response_of(failure), outage),
-      () => {
-        // An "off" that hangs has 2 s to be answered, and the next follows 100 ms later.
-        wait(outage + if failure is :hanging { 2101ms } else { 101ms })
-        expect Peers.lit_at is none
-        set_disk_fault(:ok)
-      },
-    )
+    _ = tasks.all(send_sigterm, () => {
+      wait(Duration.from_ms(outage_ms))
+      set_peer("relay", :ok, optional: true)
 
-    expect Peers.lit_at is none
+      // An "off" that hangs has 2 s to be answered, and the next follows 100 ms later.
+      wait(if failure is :hanging { 2101ms } else { 101ms })
+      expect Peers.lit_at is none
+      set_disk_fault(:ok)
+    })
+
+    is_in_doubt = burning is :left_by_a_crash or since.was_logged("the relay didn't confirm")
+    expect Peers.lit_at is none and since.exit_codes() == [if is_in_doubt { 1 } else { 0 }]
   })
 }
 

@@ -12,6 +12,7 @@ import ./plan { Step }
 import ./recovery
 import ./relay { Relay }
 import ./run { Run, Status, is_mistimed }
+import ./shutdown { Shutdown }
 import ./state { State, database, save_progress }
 import ./stop_button { StopButton }
 
@@ -21,19 +22,27 @@ pub fn drive(enlarger: Relay) {
   claim never uses lamp.expose except [expose_steps]
   claim never uses Relay.turn_on except [lamp.expose, focus.light]
 
-  // Once no more runs can start, "off" is sent.
-  claim after carry_out_runs(_) returned _ { Relay.turn_off called }
+  // Once no more runs can start, "off" is sent, unless the shutdown has already had to insist on
+  // it.
+  claim after carry_out_runs(_) returned _ {
+    Relay.turn_off called or Shutdown.has_insisted returned true
+  }
 
   has_ended_its_runs = http.finish_before_shutdown(() => {
     has_ended =
-      tasks.cancel_when(() => carry_out_runs(enlarger), () => { _ = Signal.wait_for_term() })
+      tasks.cancel_when(() => work_until_signal(enlarger), () => shutdown.guard_lamp(enlarger))
 
-    if http.is_stopping() { FocusSwitch.close() }
     switch_off_for_exit(enlarger)
     has_ended
   })
 
   if has_ended_its_runs { end_late_run() }
+}
+
+fn work_until_signal(enlarger: Relay) -> Bool {
+  has_ended = tasks.cancel_when(() => carry_out_runs(enlarger), shutdown.wait_for_signal)
+  if http.is_stopping() { FocusSwitch.close() }
+  has_ended
 }
 
 // A request that was under way at the signal may yet save a run, which would look like a crashed
@@ -44,15 +53,21 @@ fn end_late_run() {
   end_run(id, cut_short_status(id)) catch e { log_failed_save(e) }
 }
 
-// This is sent even between runs, since someone may have lit the lamp by hand to focus.
+// This is sent even between runs, since someone may have lit the lamp by hand to focus. But
+// a shutdown that has had to insist on "off" may have no time for another.
 fn switch_off_for_exit(enlarger: Relay) {
-  if enlarger.turn_off() is :unconfirmed { _ = recovery.try_to_save_doubt(true) }
+  if Shutdown.has_insisted() or enlarger.turn_off() is :unconfirmed {
+    _ = recovery.try_to_save_doubt(true)
+  }
 }
 
 // Goes on until this task is canceled. Returns false if a run that had begun may still be unended.
 fn carry_out_runs(enlarger: Relay) -> Bool {
   // A run that a crash left is never resumed, since its paper may be gone.
-  if recovery.is_needed_at_start() and not recovery.make_lamp_safe(enlarger) { return false }
+  if recovery.is_needed_at_start() {
+    Shutdown.note_left_burning(may_be_lit_late: true)
+    if not recovery.make_lamp_safe(enlarger) { return false }
+  }
 
   loop {
     goes_on = take_next_turn(enlarger) catch e {
