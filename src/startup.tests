@@ -1,8 +1,11 @@
 // Scenes in which the service ends before it has finished starting.
 import server/scenarios {
-  HostProcess, Peers, listen_at, set_disk_fault, start_command, wait, write_file,
+  HostProcess, Peers, checkpoint, listen_at, run_command, set_disk_fault, start_command, wait,
+  write_file,
 }
-import ./darkroom { FakeRelay, start_print, with_service }
+import ./darkroom {
+  FakeRelay, focus_for, record_of, start_print, start_step, wait_into_step, with_service,
+}
 
 with scenarios, Peers = FakeRelay {}
 
@@ -95,5 +98,32 @@ test "whenever a second copy of the service ends, the first one's lamp is left a
     start_and_end(shutdown, shutdown_ms)
     wait(15s)
     expect Peers.burns_ms == [2000, 2520, 1000]
+  })
+}
+
+test "a second start that can't open its data sends the relay nothing" {
+  with_service(_ => {
+    write_file("a_file", "")
+    (settings, exit_code) = each(("DATA=mistyped DATA_THERE=1", 2), ("DATA=a_file", 1))
+    var id: Text? = none
+    if each(true, false) { id = start_step(5000) } else { expect focus_for(5000).status() == 200 }
+    wait_into_step(0, 1s)
+    since = checkpoint()
+    expect run_command(settings).exit_code == exit_code and since.outgoing_calls("").is_empty()
+    wait(5s)
+    expect Peers.burns_ms == [5000]
+    if id is some(run) { expect record_of(run).int_at("steps.0.burned_ms") == 5000 }
+  })
+}
+
+test "a start that can't open its data sends \"off\" once if its port is free" {
+  with_service(service => {
+    expect focus_for(5000).status() == 200
+    service.signal(:kill)
+    expect service.wait_for_exit(1s) is not none
+    write_file("a_file", "")
+    since = checkpoint()
+    expect run_command("DATA=a_file").exit_code == 1
+    expect since.outgoing_calls("").size == 1 and Peers.lit_at is none
   })
 }
