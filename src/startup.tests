@@ -127,3 +127,39 @@ test "a start that can't open its data sends \"off\" once if its port is free" {
     expect since.outgoing_calls("").size == 1 and Peers.lit_at is none
   })
 }
+
+table Mistake  | settings: Str {
+  same_data    | ""
+  missing_data | "DATA=mistyped DATA_THERE=1"
+  new_data     | "DATA=other"
+  not_a_folder | "DATA=a_file"
+  below_a_file | "DATA=a_file/data"
+  damaged      | "DATA=damaged"
+  bad_setting  | "DATA_THERE=perhaps"
+}
+
+type Mistakes = List<(Mistake, StartMs?)> where it.size <= 4
+
+test "whatever is wrong with other starts on its port, the lamp burns for its whole time" (
+  mistakes: Mistakes,
+  is_focus_light: Bool,
+) {
+  with_service(_ => {
+    write_file("a_file", "")
+    write_file("damaged/state.1", "This is not a journal. ".repeat(3))
+    if is_focus_light { expect focus_for(5000).status() == 200 } else { _ = start_step(5000) }
+    wait_into_step(0, 100ms)
+    set_disk_fault(:slow(20ms), optional: true)
+    for (mistake, shutdown_ms) in mistakes {
+      other = start_command(mistake.settings)
+      if shutdown_ms is some(ms) and other.wait_for_exit(Duration.from_ms(ms)) is none {
+        other.signal(:term)
+      }
+
+      expect other.wait_for_exit(10s) is not none
+    }
+
+    wait(5s)
+    expect Peers.burns_ms == [5000]
+  })
+}
