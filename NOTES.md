@@ -44,6 +44,8 @@ None.
 16. The focus light goes out when I switch it off or when its latest time is up, whichever comes first.
     A shutdown puts it out sooner. No disk delays that, with the same limit as in rule 13.
 17. Focusing leaves nothing among my plans and runs, and no `exposure` line in the log.
+18. No "off" from another start of the service leaves a step's record untrue, within the limit that
+    README.md gives for two copies that share a relay.
 
 ## Other rules that a user would notice
 - An offset is text, such as "1", "+1/3" or "-5/6". It has to be a whole number of twelfths of a
@@ -77,9 +79,10 @@ None.
   save that a run or the focus light ended.
 - The lamp may be burning from when "on" is sent until the relay confirms an "off" that no "on" can
   follow. That includes a start whose data has a run under way, the focus light on or the lamp in doubt.
-- If the data can't be opened, "off" is sent once, unless another copy of the service has the data.
-  After a crash it's also sent if the service can't listen. A start with an invalid setting sends
-  nothing, since it ends before it can tell whether another copy is using the lamp.
+- If the data can't be opened, "off" is sent once, unless another copy of the service has the data, or
+  something is listening on the host and port. If the data says that the lamp may be on, it's also sent
+  if the service can't listen. A start with an invalid setting sends nothing, since it ends before it can
+  tell whether another copy is using the lamp.
 - A step or the focus light only starts once that's been saved, so that a restart knows to put it out.
 - A stop gets 202 if the run's record still says `running`, and the record may take longer to change.
   One that comes after the last step's light leaves the run `completed`.

@@ -156,6 +156,16 @@ The relay can't switch itself off, so the lamp depends on the service.
   the step isn't marked `mistimed` either. The focus light burns on too. **Don't close a laptop's lid to
   hide its screen.**
 
+## Two copies that share a relay
+**Give each relay one `DATA`, one `HOST` and one `PORT`.** A second start on the running copy's data sends
+the relay nothing. Nor does one that can't open its data, if something is listening on its host and port.
+
+Copies can't see each other in any other way. So these can still send an "off" that cuts your step short,
+**while its record says that it had its whole time:**
+- A start with other data on another host or port, whether or not it can open that data.
+- A start with other data which says that the lamp may be on, as after a crash, even if its port is taken.
+- A start with other data, or none, that had the port less than 30 s ago, if the relay acts on its "off" late.
+
 ## What's proved
 **Plans**
 - Each area's total is base × 2^offset, to the nearest millisecond. A region's offset is the sum of

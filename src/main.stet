@@ -5,6 +5,7 @@ import client
 import error
 import io
 import logging
+import net { Net }
 import settings
 import sockets { Signals }
 import system
@@ -67,6 +68,8 @@ fn catch_shutdown() {
   _ = tasks.sleep(forever)
 }
 
+fn is_taken(host: net.Host, port: net.Port) -> Bool { Net.listen(host, port) is :failed(:in_use) }
+
 // Serves until the termination signal, and returns the exit code.
 fn serve() -> u8 {
   system.private_file_modes()  // so that this machine's other users can't read what it saves
@@ -79,8 +82,8 @@ fn serve() -> u8 {
   http_config.validate(host)
   opened = database.open() catch error.Error(e) {
     // A crash may have left the lamp on, and only the data could say. But if another copy of the
-    // service has the data, the lamp is that copy's to switch.
-    if e.exit_code() != data_in_use { _ = enlarger.turn_off() }
+    // service has the data, or may have the port, the lamp is that copy's to switch.
+    if e.exit_code() != data_in_use and not is_taken(host, port) { _ = enlarger.turn_off() }
     fail e
   }
 
