@@ -1,5 +1,5 @@
 // Scenes in which the store is due to rewrite its files, on a slow disk, while the lamp is lit.
-import server/scenarios { Peers, anonymous, send_sigterm, set_disk_fault, wait }
+import server/scenarios { Peers, anonymous, move_clock, send_sigterm, set_disk_fault, wait }
 import ./darkroom {
   FakeRelay, add_step, focus_for, focus_off, post_run, record_of, with_exact_times,
 }
@@ -49,5 +49,42 @@ test "on a slow disk, the lamp goes out on time a minute after the start" {
     set_disk_fault(:slow(500ms))
     saves = if burn is :whole_focus { 500ms } else { 1s }
     expect_exact_burn(burn, Clock.monotonic() + 57s - saves, ms)
+  })
+}
+
+type Shifts = Int where 0 <= it <= 3
+type BurnMs = Int where 100 <= it <= 50_000
+type SyncMs = Int where 1 <= it <= 1500
+type LateMs = Int where 0 <= it <= 6000
+
+// The store looks once a minute whether a rewrite is due, as it is at first and then every 8 hours.
+test "however long the service has been up, a slow disk never keeps the lamp on" (
+  burn: Burn,
+  shifts: Shifts,
+  was_lit_before: Bool,
+  burn_ms: BurnMs,
+  sync_ms: SyncMs,
+  late_ms: LateMs,
+) {
+  with_exact_times(() => {
+    for _ in 0..shifts {
+      wait(2m)
+      move_clock(8h)
+    }
+
+    ends_at = Clock.monotonic() + 1m + Duration.from_ms(late_ms)
+    if was_lit_before { expect focus_for(100).status() == 200 }
+    set_disk_fault(:slow(Duration.from_ms(sync_ms)))
+    expect_exact_burn(burn, ends_at - Duration.from_ms(burn_ms), burn_ms)
+  })
+}
+
+test "on a slow disk, the lamp goes out on time hours after the start" {
+  with_exact_times(() => {
+    began = Clock.monotonic()
+    wait(2m)
+    move_clock(8h)
+    set_disk_fault(:slow(500ms))
+    expect_exact_burn(each(Burn.all), began + 3m - 3s, 5000)
   })
 }
