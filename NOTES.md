@@ -34,8 +34,9 @@ None.
 12. Ctrl-Z, SIGUSR1, SIGUSR2 and SIGALRM never leave the lamp on, or change the light that my paper
     gets. They don't suspend or end the service, or change what SIGTERM and Ctrl-C do.
 13. My stop puts the lamp out at once, even if the disk is full, failing or slow to sync, and no later
-    step starts. It only ever stops the run that I named. The one limit is a disk that hangs in a write,
-    as a dead network mount does. If a plan is saved just then, a stop and the step's end wait for it.
+    step starts. It only ever stops the run that I named. That holds however long the service has been
+    up, and for a step's end too. The one limit is a plan that's saved while the lamp is lit, if the disk
+    hangs in that write, or it has the store rewrite its files. README.md says when.
 14. A `completed` step is marked `mistimed` exactly when its `burned_ms` differs from its planned time,
     either way, by over 50 ms and also by over 5%. Then so is its run, however old it is, and the step's
     line in the log is a warning. No other step or run is marked, and no area is.

@@ -9,6 +9,7 @@ import ./lamp
 import ./recovery
 import ./relay { Relay }
 import ./state { save_progress }
+import ./upkeep
 
 // Lights the lamp for whoever has the ticket, and returns once it has been put out. If the relay or
 // the disk fails, the saved state is left to call for a recovery.
@@ -19,6 +20,10 @@ pub fn light(enlarger: Relay, ticket: Ticket, time: Duration) {
 
   // It's saved as begun first, so that a restart after a crash puts it out.
   claim before Relay.turn_on(_) { last save_begun returned none }
+
+  // The store's upkeep is kept away from it.
+  claim before Relay.turn_on(_) { upkeep.pause returned _ }
+  claim upkeep.resume never called
 
   // It's only saved as safely out if it wasn't lit, or the relay confirmed every command.
   claim before save_ended(is_in_doubt) {
@@ -45,6 +50,7 @@ pub fn light(enlarger: Relay, ticket: Ticket, time: Duration) {
   claim before save_ended(_) { Relay.turn_on never called or Relay.turn_off called }
   claim never uses saved_state.Store except [save_begun, save_ended]
 
+  upkeep.pause()
   if save_begun() is some(refusal) { return FocusSwitch.reply(ticket, :refused(refusal)) }
   if tasks.is_canceled() {  // The cancel came during that save.
     save_ended(is_in_doubt: false)

@@ -24,6 +24,7 @@ import ./shutdown { Shutdown }
 import ./state { database }
 import ./stop_button { StopButton }
 import ./timer
+import ./upkeep
 
 const data_in_use = 3  // The server library's exit code for that.
 
@@ -33,6 +34,7 @@ fn add_routes(edit router: http.Router<()>, enlarger: Relay) {
   focus_routes.add_routes(edit router)
   router.health("/healthz", () => true)
   router.on_ready(port => say_ready(port))
+  router.background(upkeep.run)
   router.background(() => timer.drive(enlarger))
 }
 
@@ -102,10 +104,10 @@ fn serve() -> u8 {
         auth.no_sign_in,
         http.coded_errors,
         router => add_routes(edit router, enlarger),
-        store: database.upkeep(),
       )
     }
 
+    database.close()
     if not recovery.is_needed() { return 0 }
     logging.error("the lamp isn't known to be off")
     1

@@ -15,6 +15,7 @@ import ./run { Run, Status, is_mistimed }
 import ./shutdown { Shutdown }
 import ./state { State, database, save_progress }
 import ./stop_button { StopButton }
+import ./upkeep
 
 // The server only cancels background work once its requests have drained, which can take seconds.
 // The lamp can't wait for that, so this listens for the signal itself.
@@ -66,6 +67,7 @@ fn carry_out_runs(enlarger: Relay) -> Bool {
   // A run that a crash left is never resumed, since its paper may be gone.
   if recovery.is_needed_at_start() {
     Shutdown.note_left_burning(may_be_lit_late: true)
+    upkeep.pause()
     if not recovery.make_lamp_safe(enlarger) { return false }
   }
 
@@ -105,6 +107,7 @@ fn take_next_turn(enlarger: Relay) -> Bool {
   }
 
   if tasks.is_canceled() { return false }
+  upkeep.resume()
   (ticket, wish) = wait_for_work() else return true
   match wish {
     :on(time, _) => {
@@ -152,6 +155,7 @@ fn carry_out_run(enlarger: Relay) {
     :relay_failed => :relay_failed
   }
 
+  if status is not :relay_failed { upkeep.resume() }
   end_run(id, status)
 }
 
@@ -173,6 +177,9 @@ fn expose_steps(enlarger: Relay, id: Str, current: Run) -> Ending {
   // It's saved as begun first, so that a crash can't hide it.
   claim before lamp.expose(_, _) { last save_begun(id, lamp.expose.calls.size) returned _ }
 
+  // The store's upkeep is kept away from it.
+  claim before lamp.expose(_, _) { upkeep.pause returned _ and upkeep.resume never called }
+
   // What's logged and saved is what the lamp reported, for each exposure, and the log comes first.
   claim after lamp.expose(_, _) returned done { save_exposure(id, done) called }
   claim before save_exposure(_, saved) {
@@ -191,6 +198,7 @@ fn expose_steps(enlarger: Relay, id: Str, current: Run) -> Ending {
         and every lamp.expose(_, _) returned done { done.ending is :completed })
   }
 
+  upkeep.pause()
   for index, step in current.steps() {
     if index > 0 { _ = tasks.sleep(Duration.from_ms(current.pause_ms)) }
     if tasks.is_canceled() { return :cut_short }

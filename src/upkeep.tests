@@ -1,5 +1,8 @@
 // Scenes in which the store is due to rewrite its files, on a slow disk, while the lamp is lit.
-import server/scenarios { Peers, anonymous, move_clock, send_sigterm, set_disk_fault, wait }
+import server/scenarios {
+  Peers, anonymous, checkpoint, kill, move_clock, read_file_bytes, send_sigterm, set_disk_fault,
+  set_peer, start, wait,
+}
 import ./darkroom {
   FakeRelay, add_step, focus_for, focus_off, post_run, record_of, with_exact_times,
 }
@@ -86,5 +89,44 @@ test "on a slow disk, the lamp goes out on time hours after the start" {
     move_clock(8h)
     set_disk_fault(:slow(500ms))
     expect_exact_burn(each(Burn.all), began + 3m - 3s, 5000)
+  })
+}
+
+test "a rewrite that was kept from the lamp comes once it's dark, with no more warnings" {
+  with_exact_times(() => {
+    wait(5s)
+    since = checkpoint()
+    unused = read_file_bytes("data/state.0")
+    expect focus_for(120_000).status() == 200
+    wait(119s)
+    expect read_file_bytes("data/state.0") == unused
+    wait(2m)
+    expect read_file_bytes("data/state.0") != unused and since.log_lines().is_empty()
+  })
+}
+
+test "a disk that works again takes plans again, even while the lamp is lit" {
+  with_exact_times(() => {
+    expect focus_for(120_000).status() == 200
+    set_disk_fault(each(:full, :error))
+    expect anonymous().post("/prints", `{"base_ms":1000}`).status() >= 500
+    set_disk_fault(:ok)
+    wait(10s)
+    _ = add_step(1000)
+  })
+}
+
+test "after a crash, no rewrite holds up the \"off\" for a relay that comes back" {
+  with_exact_times(() => {
+    expect focus_for(1000).status() == 200
+    set_peer("relay", :status(503))
+    kill()
+    start([])
+    set_disk_fault(:slow(2s), optional: true)
+    wait(each(61s, 63s, 65s))
+    set_peer("relay", :ok)
+    wait(1s)
+    expect Peers.lit_at is none
+    wait(1m)
   })
 }
