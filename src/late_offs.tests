@@ -1,8 +1,12 @@
 // Scenes in which an "off" is still on its way to the relay when the service starts again.
 import tasks
-import server/scenarios { HostProcess, Peers, set_peer, wait }
+import server/scenarios {
+  DiskFault, HostProcess, Peers, checkpoint, close, kill, listen_at, power_loss, program_is_running,
+  run_command, send_sigterm, set_disk_fault, set_peer, start, wait,
+}
 import ./darkroom {
-  FakeRelay, add_step, focus_for, focus_off, post_run, start_service, with_service,
+  FakeRelay, add_step, focus_for, focus_off, post_run, record_of, start_service, with_exact_times,
+  with_service,
 }
 
 with scenarios, Peers = FakeRelay {}
@@ -47,5 +51,102 @@ test "after a clean exit, a run can start at once" {
     expect post_run(plan_id).status() == 202
     wait(2s)
     expect Peers.burns_ms == [1000]
+  })
+}
+
+type End = killed | power_cut | terminated | terminated_then_killed
+type Disk = prompt | slow | full | failing
+type DelayMs = Int where 0 <= it <= 29_000
+type EndMs = Int where 10 <= it <= 4000
+
+fn end_service(end: End, after: Duration) {
+  _ = tasks.all(
+    () => if end is :terminated_then_killed { send_sigterm() },
+    () => {
+      wait(after)
+      if not program_is_running() { return }
+      match end {
+        :killed | :terminated_then_killed => kill()
+        :power_cut => power_loss()
+        :terminated => send_sigterm()
+      }
+    },
+  )
+}
+
+test "however a start ends, and however late its \"off\" is, the next one's step is whole" (
+  end: End,
+  disk: Disk,
+  is_off_asked_for: Bool,
+  delay_ms: DelayMs,
+  end_ms: EndMs,
+  is_restarted_twice: Bool,
+) {
+  with_exact_times(() => {
+    plan_id = add_step(30_000)
+    since = checkpoint()
+    fault: DiskFault = match disk {
+      :prompt => :ok
+      :slow => :slow(1s)
+      :full => :full
+      :failing => :error
+    }
+
+    set_disk_fault(fault, optional: true)
+    set_peer("relay", :slow(Duration.from_ms(delay_ms)), optional: true)
+    _ = tasks.all(
+      () => if is_off_asked_for { _ = focus_off() },
+      () => end_service(end, Duration.from_ms(end_ms)),
+    )
+
+    was_clean = since.exit_codes() == [0]
+    set_disk_fault(:ok)
+    set_peer("relay", :ok, optional: true)
+    start([])
+    if is_restarted_twice { start([]) }
+    expect since.exit_codes().all(code => code == if was_clean { 0 } else { 1 })
+
+    if not was_clean {
+      expect post_run(plan_id).text_at("error") == "lamp_in_doubt"
+      wait(31s)
+    }
+
+    id = post_run(plan_id).text_at("id")
+    wait(31s)
+    expect Peers.burns_ms == [30_000] and record_of(id).int_at("steps.0.burned_ms") == 30_000
+  })
+}
+
+test "an \"off\" for a dark lamp doesn't wait for the disk" {
+  with_service(service => {
+    is_shutdown = each(false, true)
+    Peers.lit_at = Moment.epoch()  // It was lit by hand.
+    set_disk_fault(:slow(2s), optional: true)
+    _ = tasks.all(
+      () => if is_shutdown { service.signal(:term) } else { _ = focus_off() },
+      () => {
+        wait(5ms)
+        expect Peers.lit_at is none
+      },
+    )
+
+    // Closing the data takes one sync.
+    if is_shutdown { expect service.wait_for_exit(2100ms) == 0 }
+  })
+}
+
+test "a start that can't listen isn't taken for a crash, and doesn't hide one" {
+  with_service(service => {
+    plan_id = add_step(1000)
+    is_clean = each(true, false)
+    service.signal(if is_clean { :term } else { :kill })
+    expect service.wait_for_exit(1s) is not none
+
+    listen_at("another program", scenarios.port)
+    since = checkpoint()
+    expect run_command("").exit_code == 1 and since.outgoing_calls("").is_empty()
+    close("another program")
+    _ = start_service()
+    expect post_run(plan_id).status() == if is_clean { 202 } else { 409 }
   })
 }
