@@ -46,7 +46,7 @@ None.
     A shutdown puts it out sooner. No disk delays that, with the same limit as in rule 13.
 17. Focusing leaves nothing among my plans and runs, and no `exposure` line in the log.
 18. No "off" from another start of the service leaves a step's record untrue, within the limit that
-    README.md gives for two copies that share a relay.
+    README.md gives for two copies that share a relay. After exit code 0, I can print at once.
 
 ## Other rules that a user would notice
 - An offset is text, such as "1", "+1/3" or "-5/6". It has to be a whole number of twelfths of a
@@ -71,9 +71,11 @@ None.
   shutting down. A run that's accepted just as a shutdown begins is `terminated`, with no light.
 - A run that's asked for while the focus light is on gets 409 `busy`, and the light stays on.
 - The relay has 2 s to answer. Any command that it doesn't confirm ends the run or the focus light.
-- After that, or after a crash or a failed save during either, "off" is sent every second, and both
+- After that, after a failed save during either, or after any crash, "off" is sent every second, and both
   are refused with `lamp_in_doubt`. That lasts until the relay confirms an "off" that's sent at least
   30 s after any command that could still be on its way. A restart begins the 30 s again.
+- A start that can't listen is neither a crash nor a clean exit, so the next finds what it found. One that
+  can't make the file `running` logs an error and goes on, and then its crash only counts if the data shows it.
 - At shutdown "off" is sent even between runs. While the lamp may be burning, it's repeated until one is
   confirmed, whatever the disk is doing, and the service gives up from 7 s to 10 s after the signal. It
   exits with 1 if it leaves the lamp in doubt, as it does after any "off" that may yet arrive, or can't

@@ -141,6 +141,11 @@ too, start it with `2>> timer.log`.
 
 Ctrl-Z, SIGUSR1, SIGUSR2 and SIGALRM do nothing.
 
+**After any crash, you wait 30 s to print,** even if the lamp was dark, since an old "off" may still be on its
+way to the relay. That includes SIGKILL and a power cut. Meanwhile the service sends "off" every second, and
+refuses runs and the focus light with 409 `lamp_in_doubt`. It knows a crash by the file `running` in `DATA`,
+which a clean exit removes. After exit code 0, you can print at once.
+
 ## What can still leave the lamp on
 The relay can't switch itself off, so the lamp depends on the service.
 - **Killing the service.** That's SIGKILL, a crash, a power cut, or a rarer signal that ends a

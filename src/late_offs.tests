@@ -43,11 +43,13 @@ test "after a crash with the lamp dark, nothing starts until an old \"off\" can'
 }
 
 test "after a clean exit, a run can start at once" {
-  with_service(service => {
+  with_exact_times(() => {
     plan_id = add_step(1000)
-    service.signal(:term)
-    expect service.wait_for_exit(1s) == 0
-    _ = start_service()
+    since = checkpoint()
+    send_sigterm()
+    expect since.exit_codes() == [0]
+    if each(false, true) { power_loss() }
+    start([])
     expect post_run(plan_id).status() == 202
     wait(2s)
     expect Peers.burns_ms == [1000]
@@ -130,8 +132,8 @@ test "an \"off\" for a dark lamp doesn't wait for the disk" {
       },
     )
 
-    // Closing the data takes one sync.
-    if is_shutdown { expect service.wait_for_exit(2100ms) == 0 }
+    // The exit takes as long as one sync, and a little over 100 ms more.
+    if is_shutdown { expect service.wait_for_exit(2120ms) == 0 }
   })
 }
 

@@ -14,6 +14,7 @@ import server/auth
 import server/http
 import server/mailbox
 import server/saved_state
+import ./crash_mark
 import ./focus_routes
 import ./focus_switch { FocusLight, FocusSwitch }
 import ./plan_routes
@@ -93,7 +94,14 @@ fn serve() -> u8 {
     // The timer recovers in full, but it never starts if the server can't listen.
     if recovery.is_needed() { _ = enlarger.turn_off() }
 
-    with recovery.Startup = recovery.opening(),
+    // The mark comes before any "off" that the data doesn't account for.
+    follows_crash = crash_mark.is_there()
+    if not follows_crash {
+      crash_mark.add()
+      tasks.cancel_when(crash_mark.sync, shutdown.wait_for_signal)
+    }
+
+    with recovery.Startup = recovery.opening(follows_crash),
         StopButton = stop_button.new(),
         FocusSwitch = mailbox.new(),
         FocusLight = focus_switch.indicator() {
@@ -104,11 +112,17 @@ fn serve() -> u8 {
         auth.no_sign_in,
         http.coded_errors,
         router => add_routes(edit router, enlarger),
-      )
+      ) catch e {
+        if not follows_crash { crash_mark.remove() }  // It never listened.
+        fail e
+      }
     }
 
-    database.close()
-    if not recovery.is_needed() { return 0 }
+    is_clean = not recovery.is_needed() and not crash_mark.is_there()
+
+    // Their two syncs overlap, so a slow disk only delays the exit by one.
+    _ = tasks.all(() => database.close(), crash_mark.sync)
+    if is_clean { return 0 }
     logging.error("the lamp isn't known to be off")
     1
   }

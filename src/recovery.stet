@@ -13,12 +13,21 @@ pub fn is_needed() -> Bool {
   saved.is_lamp_in_doubt or saved.is_focusing or saved.current_run() is not none
 }
 
-// Whether the data needed no recovery before the service took its first request.
-pub type Opening { is_clean: Bool }
+pub type Opening {
+  is_clean: Bool,       // Whether the data needed no recovery before the first request.
+  follows_crash: Bool,  // Whether the last start had no clean exit, until this one has recovered.
+}
 
-pub shared port Startup = Opening { take_clean_start }
+pub shared port Startup = Opening { take_clean_start, may_get_old_command, note_recovered }
 
-pub fn opening() -> Opening { Opening { is_clean: not is_needed() } }
+pub fn opening(follows_crash: Bool) -> Opening {
+  Opening { is_clean: not is_needed(), follows_crash }
+}
+
+// Whether an earlier start's command may yet reach the relay, whatever the data says.
+pub fn Opening.may_get_old_command(self) -> Bool { @follows_crash }
+
+fn Opening.note_recovered(edit self) { @follows_crash = false }
 
 // This is only true once, since the timer also starts again after a panic, perhaps in mid-run.
 fn Opening.take_clean_start(edit self) -> Bool { replace(edit @is_clean, false) }
@@ -39,6 +48,7 @@ pub fn make_lamp_safe(enlarger: Relay, unsaved: Exposure? = none) -> Bool {
   }
 
   claim if result { last try_to_save_doubt(false, _) returned true }
+  claim before Startup.note_recovered() { last try_to_save_doubt(false, _) returned true }
 
   logging.warn("the lamp may be on, so it's being switched off")
   var quiet_from = Clock.monotonic() + max_command_delay
@@ -57,6 +67,7 @@ pub fn make_lamp_safe(enlarger: Relay, unsaved: Exposure? = none) -> Bool {
 
     is_safe = is_quiet and answer is :confirmed
     if try_to_save_doubt(not is_safe, unsaved) and is_safe {
+      Startup.note_recovered()
       logging.info("the lamp is off, and runs can start again")
       return true
     }

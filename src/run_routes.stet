@@ -8,9 +8,10 @@ import server/verbs { Verbs }
 import ./light { Light }
 import ./paging { Page, Wanted }
 import ./plan { Area, Plan, Step }
+import ./recovery { Startup }
 import ./relay
 import ./run { PauseMs, Run, Status, is_mistimed }
-import ./state { database }
+import ./state { database, lamp_in_doubt }
 import ./stop_button { StopButton }
 import ./stops { Stops }
 
@@ -162,9 +163,11 @@ data NewRun is Json { plan: Text, pause_ms: PauseMs = 5000 }
 
 fn start(_: Anyone<NoLimit>, request: Request, new: NewRun) -> Response {
   if http.is_stopping() { fail error.new(503, code: "shutting_down") }
+  is_in_doubt = Startup.may_get_old_command()
   database.write(request, rules.no_caller(), (state, tx) => {
     Plan { areas, layers, .. } = error.found(state.plans.get(new.plan))
     if state.refusal_to_start() is some(refusal) { fail refusal }
+    if is_in_doubt { fail lamp_in_doubt() }
     id = tx.new_id()
     started = Run { plan_id: new.plan, started_at: tx.now, pause_ms: new.pause_ms, areas, layers }
     state.runs.insert(id, started)

@@ -5,11 +5,12 @@ import logging
 import tasks
 import server/http
 import server/mailbox { Ticket }
+import ./crash_mark
 import ./focus
 import ./focus_switch { FocusSwitch, Wish }
 import ./lamp { Ending, Exposure }
 import ./plan { Step }
-import ./recovery
+import ./recovery { Startup }
 import ./relay { Relay }
 import ./run { Run, Status, is_mistimed }
 import ./shutdown { Shutdown }
@@ -33,7 +34,8 @@ pub fn drive(enlarger: Relay) {
     has_ended =
       tasks.cancel_when(() => work_until_signal(enlarger), () => shutdown.guard_lamp(enlarger))
 
-    switch_off_for_exit(enlarger)
+    is_quiet = switch_off_for_exit(enlarger)
+    if has_ended and is_quiet and shutdown.has_begun() { crash_mark.remove() }
     has_ended
   })
 
@@ -55,14 +57,16 @@ fn end_late_run() {
 }
 
 // This is sent even between runs, since someone may have lit the lamp by hand to focus. But
-// a shutdown that has had to insist on "off" may have no time for another.
-fn switch_off_for_exit(enlarger: Relay) {
-  if Shutdown.has_insisted() or enlarger.turn_off() is :unconfirmed {
-    _ = recovery.try_to_save_doubt(true)
-  }
+// a shutdown that has had to insist on "off" may have no time for another. Returns false if it
+// leaves the lamp in doubt.
+fn switch_off_for_exit(enlarger: Relay) -> Bool {
+  if not Shutdown.has_insisted() and enlarger.turn_off() is not :unconfirmed { return true }
+  _ = recovery.try_to_save_doubt(true)
+  false
 }
 
-// Goes on until this task is canceled. Returns false if a run that had begun may still be unended.
+// Goes on until this task is canceled. Returns false if that cuts a recovery short, so that the
+// lamp is in doubt, and a run that had begun may still be unended.
 fn carry_out_runs(enlarger: Relay) -> Bool {
   // A run that a crash left is never resumed, since its paper may be gone.
   if recovery.is_needed_at_start() {
@@ -97,7 +101,9 @@ fn log_failed_save(why: error.Error) {
 // Returns false if this task was canceled, and has nothing left to do.
 fn take_next_turn(enlarger: Relay) -> Bool {
   // Between turns the focus light is out, so it's only saved as on if a save failed.
-  if database.state().is_lamp_in_doubt or database.state().is_focusing {
+  if database.state().is_lamp_in_doubt
+      or database.state().is_focusing
+      or Startup.may_get_old_command() {
     return recovery.make_lamp_safe(enlarger)
   }
 
