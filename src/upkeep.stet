@@ -2,8 +2,11 @@
 // files, with syncs that hold up every task, so on a slow disk it would keep a lit lamp on.
 import system
 import tasks
+import server/rules
 import server/saved_state
 import ./state { database }
+
+const time_to_first_rewrite = 1m  // The library waits that long, whenever its upkeep begins.
 
 const changed = tasks.Notify.new()
 
@@ -41,14 +44,22 @@ pub fn run() {
   with Log = Unrepeated {} {
     while changed.wait_until(() => not Upkeep.is_paused()) and not tasks.is_canceled() {
       Upkeep.set_running(true)
+      began = Clock.monotonic()
       tasks.cancel_when(
         () => saved_state.run_maintenance(database),
         () => { _ = changed.wait_until(() => Upkeep.is_paused()) },
       )
 
+      if Clock.monotonic() - began >= time_to_first_rewrite { finish_rewrite() }
       Upkeep.set_running(false)
     }
   }
+}
+
+// A rewrite that's canceled is finished by the next change, which could use up the time that the
+// timer allows a save. So this makes an empty one. If the disk fails it, that save will say so.
+fn finish_rewrite() {
+  database.change(rules.no_caller(), (_, _) => {}) catch _ {}
 }
 
 // The library warns about backups whenever its upkeep begins, which would be after every print.

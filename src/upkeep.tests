@@ -130,3 +130,12 @@ test "after a crash, no rewrite holds up the \"off\" for a relay that comes back
     wait(1m)
   })
 }
+
+test "a lamp that's asked for during a rewrite comes on afterwards" {
+  with_exact_times(() => {
+    began = Clock.monotonic()
+    set_disk_fault(:slow(1500ms))
+    asked_at = began + 59_950ms + 1s * each(0..12)
+    expect_exact_burn(each(Burn.whole_step, Burn.whole_focus), asked_at, 100)
+  })
+}
