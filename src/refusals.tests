@@ -38,3 +38,62 @@ test "a focus light that's refused during a long sync never comes on" {
     expect Peers.burns_ms == [500]
   })
 }
+
+type Ask = focus_light | run
+type Asks = List<(GapMs, Ask)> where 1 <= it.size <= 3
+type GapMs = Int where 0 <= it <= 10_000
+type TroubleMs = Int where 10 <= it <= 40_000
+type AnswerMs = Int where 0 <= it <= 1900
+type SyncMs = Int where 0 <= it <= 70_000
+type NearMs = Int where 27_000 <= it <= 34_000  // Around the 30 s that a request has.
+type Trouble = slow(SyncMs) | near_the_limit(NearMs) | full | failing
+
+test "whatever the disk does, the lamp is lit just if a request for it was accepted" (
+  asks: Asks,
+  trouble: Trouble,
+  trouble_ms: TroubleMs,
+  is_behind_a_plan: Bool,
+  answer_ms: AnswerMs,
+) {
+  with_exact_times(() => {
+    plan_id = add_step(3000)
+    wait(2s)
+    Peers.on_answer_ms = answer_ms
+    fault: DiskFault = match trouble {
+      :slow(ms) => saves_taking(Duration.from_ms(ms))
+      :near_the_limit(ms) => saves_taking(Duration.from_ms(ms))
+      :full => :full
+      :failing => :error
+    }
+
+    set_disk_fault(fault, optional: true)
+    (replies, _, _) = tasks.all(
+      () => tasks.map(asks, ((gap_ms, ask)) => {
+        wait(Duration.from_ms(gap_ms))
+        if ask is :run { post_run(plan_id) } else { focus_for(3000) }
+      }),
+      () => if is_behind_a_plan { _ = anonymous().post("/prints", `{"base_ms":1}`) },
+      () => {
+        wait(Duration.from_ms(trouble_ms))
+        set_disk_fault(:ok)
+      },
+    )
+
+    wait(90s)
+    accepted = replies.count(reply => reply.status() < 300)
+    expect Peers.lit_at is none and Peers.burns_ms.size <= accepted
+    if replies.any(reply => reply.status() == 200) { expect not Peers.burns_ms.is_empty() }
+  })
+}
+
+test "a focus light whose save ends just in time is accepted, even if the relay is slow to answer" {
+  with_exact_times(() => {
+    wait(2s)
+    Peers.on_answer_ms = each(0, 1900)
+    set_disk_fault(saves_taking(29_900ms))
+    expect focus_for(5000).status() == 200
+    set_disk_fault(:ok)
+    wait(10s)
+    expect Peers.burns_ms == [5000]
+  })
+}
