@@ -47,6 +47,8 @@ None.
 17. Focusing leaves nothing among my plans and runs, and no `exposure` line in the log.
 18. No "off" from another start of the service leaves a step's record untrue, within the limit that
     README.md gives for two copies that share a relay. After exit code 0, I can print at once.
+19. A request that was refused never lights the lamp afterwards: once it has been answered with an error,
+    no "on" is sent for it.
 
 ## Other rules that a user would notice
 - An offset is text, such as "1", "+1/3" or "-5/6". It has to be a whole number of twelfths of a
@@ -96,7 +98,8 @@ None.
 - The focus light's time counts from when "on" is sent. Asking again while it's on sends the relay
   nothing. An `idempotency-key` is ignored.
 - Requests for the focus light take turns. So an "off" that comes while a slow disk is saving an "on"
-  waits for it, and the lamp then burns just until the relay has answered.
+  waits for it, and the lamp then burns just until the relay has answered. Either gets 503 after
+  30 s, except that an "on" has 3 s more if the light is saved as on by then.
 - `POST /focus/off` during a run is 200, and sends the relay nothing. At any other time it sends "off",
   even if the focus light is off. If that may yet arrive late, the lamp is in doubt, and a run that was
   accepted meanwhile is `interrupted`, with no light.

@@ -78,7 +78,7 @@ If the relay doesn't confirm a switch, you get 502 `relay_failed`, and **the lam
 failed run or a crash, the service then keeps sending "off", and refuses runs and the focus light with 409
 `lamp_in_doubt` for at least 30 s. A run that was accepted during that switch is `interrupted`, with no
 light. The focus light is also refused if the disk can't save that it's on, since a restart needs that to
-put it out.
+put it out, or if that takes over 30 s. Once you've had an error, no "on" is sent for that request.
 
 ## Working in layers
 Add `"layered":true` to a new strip or print, and it stays layered for life. Its `areas` have each one's

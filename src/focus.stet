@@ -13,13 +13,20 @@ import ./upkeep
 
 // Lights the lamp for whoever has the ticket, and returns once it has been put out. If the relay or
 // the disk fails, the saved state is left to call for a recovery.
-pub fn light(enlarger: Relay, ticket: Ticket, time: Duration) {
+pub fn light(enlarger: Relay, ticket: Ticket, time: Duration, light_by: MonotonicTime) {
   // It never blinks, and "off" follows.
   claim Relay.turn_on.calls.size <= 1
   claim after Relay.turn_on(_) returned _ { Relay.turn_off called }
 
   // It's saved as begun first, so that a restart after a crash puts it out.
   claim before Relay.turn_on(_) { last save_begun returned none }
+
+  // However long that save took, it's not lit once the asker may have been refused.
+  claim before Relay.turn_on(_) {
+    after save_begun returned _ {
+      any lamp.now returned at { at < light_by }
+    }
+  }
 
   // The store's upkeep is kept away from it.
   claim before Relay.turn_on(_) { upkeep.pause returned _ }
@@ -52,9 +59,9 @@ pub fn light(enlarger: Relay, ticket: Ticket, time: Duration) {
 
   upkeep.pause()
   if save_begun() is some(refusal) { return FocusSwitch.reply(ticket, :refused(refusal)) }
-  if tasks.is_canceled() {  // The cancel came during that save.
+  if refusal_after_save(light_by) is some(refusal) {
     save_ended(is_in_doubt: false)
-    return FocusSwitch.reply(ticket, :refused(shutting_down()))
+    return FocusSwitch.reply(ticket, :refused(refusal))
   }
 
   lit = lamp.light_up(enlarger)
@@ -77,6 +84,12 @@ pub fn light(enlarger: Relay, ticket: Ticket, time: Duration) {
   }
 }
 
+// A shutdown can begin during a save, and the request's time can run out.
+fn refusal_after_save(light_by: MonotonicTime) -> error.Error? {
+  if tasks.is_canceled() { return shutting_down() }
+  if lamp.now() < light_by { none } else { error.new(503, "the focus light was saved too late") }
+}
+
 // Sends "off" though the focus light is out, since someone may have lit the lamp by hand. Returns
 // false if that leaves the lamp in doubt, as it may yet arrive and cut a step short.
 pub fn switch_off_again(enlarger: Relay, ticket: Ticket) -> Bool {
@@ -92,7 +105,7 @@ fn burn(lit_at: MonotonicTime, first_time: Duration) -> Ticket? {
   // Each wait ends at the time that was asked for last, and none follows an "off".
   claim before next_request(deadline) {
     if next_request called {
-      last next_request(_) returned some((_, :on(time, asked_at)))
+      last next_request(_) returned some((_, :on(time, asked_at, _)))
         and deadline == max(asked_at, lit_at) + time
     } else {
       deadline == lit_at + first_time
@@ -110,7 +123,7 @@ fn burn(lit_at: MonotonicTime, first_time: Duration) -> Ticket? {
   var deadline = lit_at + first_time
   loop {
     (ticket, wish) = try next_request(deadline)
-    :on(time, asked_at) = wish else return ticket
+    :on(time, asked_at, _) = wish else return ticket
     deadline = max(asked_at, lit_at) + time
     FocusSwitch.reply(ticket, :done)
   }

@@ -1,12 +1,21 @@
 // The routes that switch and show the focus light. focus.stet carries them out.
 import json { Json }
+import tasks
 import server/http { Anyone, NoLimit, Response }
 import server/mailbox
 import server/verbs { Verbs }
 import ./focus_switch { FocusLight, FocusSwitch, Wish, shutting_down }
+import ./relay
+import ./state { database }
+
+// The end of a request's time is kept for the relay's answer to "on".
+const time_to_light = relay.answer_timeout + 1s
 
 pub fn add_routes(edit router: http.Router<()>) {
-  router.write("POST /focus", switch_on)
+  router.with(http.Options { time_limit: 30s + time_to_light }, group => {
+    group.write("POST /focus", switch_on)
+  })
+
   router.write("POST /focus/off", switch_off)
   router.read("GET /focus", show)
 }
@@ -18,7 +27,19 @@ type FocusMs = Int where 1 <= it <= 600_000
 data NewFocus is Json { ms: FocusMs = 120_000 }
 
 fn switch_on(_: Anyone<NoLimit>, new: NewFocus) -> Response {
-  ask_timer(:on(Duration.from_ms(new.ms), Clock.monotonic()))
+  now = Clock.monotonic()
+  light_by = now + tasks.deadline_left() - time_to_light
+  tasks.cancel_when(
+    () => ask_timer(:on(Duration.from_ms(new.ms), now, light_by)),
+    () => wait_to_refuse(light_by),
+  )
+}
+
+// Returns once the request can't be lit any more. If the light was saved as on in time, "on" may
+// have been sent, so the timer is left to answer.
+fn wait_to_refuse(light_by: MonotonicTime) {
+  _ = tasks.sleep(light_by - Clock.monotonic())
+  if database.state().is_focusing { _ = tasks.sleep(time_to_light) }
 }
 
 fn switch_off(_: Anyone<NoLimit>) -> Response { ask_timer(:off) }

@@ -6,7 +6,8 @@ import server/mailbox { Ticket }
 import ./relay { Answer }
 import ./state
 
-pub type Wish = on(time: Duration, asked_at: MonotonicTime) | off
+// From `light_by` on, the asker may have been refused, so it's too late to send "on".
+pub type Wish = on(time: Duration, asked_at: MonotonicTime, light_by: MonotonicTime) | off
 
 pub type Outcome = done | relay_failed | refused(error.Error)
 
@@ -33,7 +34,7 @@ pub fn outcome_of(answer: Answer) -> Outcome {
 pub fn answer_during_run() {
   while mailbox.receive(FocusSwitch) is some((ticket, wish)) {
     FocusSwitch.reply(ticket, match wish {
-      :on(_, _) => :refused(error.conflict("A run is under way.", code: "busy"))
+      :on(_, _, _) => :refused(error.conflict("A run is under way.", code: "busy"))
       :off => :done
     })
   }

@@ -70,7 +70,7 @@ fn burn_until(deadline: MonotonicTime) -> Ending {
 }
 
 // Claims can't ask about std's own calls of these two.
-fn now() -> MonotonicTime { Clock.monotonic() }
+pub fn now() -> MonotonicTime { Clock.monotonic() }
 
 // Returns false if this task is canceled first.
 fn sleep(length: Duration) -> Bool { tasks.sleep(length) is :woke }

@@ -116,8 +116,8 @@ fn take_next_turn(enlarger: Relay) -> Bool {
   upkeep.resume()
   (ticket, wish) = wait_for_work() else return true
   match wish {
-    :on(time, _) => {
-      focus.light(enlarger, ticket, time)
+    :on(time, _, light_by) => {
+      focus.light(enlarger, ticket, time, light_by)
       true
     }
     :off => focus.switch_off_again(enlarger, ticket) or recovery.make_lamp_safe(enlarger)
