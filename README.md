@@ -224,10 +224,18 @@ light and the run's status, saving again after a disk failure, and sending the r
   wait for your next request is set to end at the time that you last asked for, and there's no more waiting
   for requests once your "off" is received. **That the lamp then goes out on time is only tested.**
 - It tries to save that it's on before it's lit. That a failed save keeps it dark is only tested.
+- It only sends "on" if, after that save, the clock is short of the request's deadline. That the request isn't
+  refused before that deadline, or during the "on", is only tested.
 - Your "on", and the "off" that ends it, only succeed once the relay has confirmed them. Any other "off",
   such as a second try after a 502, is only tested.
 - As it ends, it's only saved as safely out if the relay confirmed every command.
 - Its own saves change no plan and no run. That it logs no `exposure` is only tested.
+
+**Shutdowns and slow disks**
+- Once a shutdown starts repeating "off", it doesn't give up until 7 s after it noticed the signal, and sets no
+  wait for the relay that runs to 10 s. That it does start whenever the lamp may be burning is only tested.
+- A run and the focus light ask for the data's upkeep to be paused before they light the lamp, and don't resume
+  it while it's lit. That this keeps a rewrite away from the lamp is only tested.
 
 **The stored data.** Nothing that the service does can break these rules. The proofs rely on the library
 that stores the data, which also checks the rules at every change. What was saved before a rule was added
@@ -266,4 +274,7 @@ isn't checked again.
   is the only test that Ctrl-Z suspends nothing, and closes a real terminal and a real pipe.
 - It's only tested that the lamp is off after a start that ends early, that a run which is asked for
   just at SIGTERM ends cleanly, and that a second Ctrl-C changes nothing.
+- It's only tested that a second start leaves the lamp alone, that any crash leaves it in doubt, that a clean
+  exit doesn't, and that a refused run gets no light. Scenes draw the mistaken settings, how a start ends, how
+  late its "off" is, and what the disk is doing.
 - It has only met fake relays. A real lamp's warm-up and afterglow aren't counted.

@@ -139,6 +139,8 @@ pub fn Lit.put_out(take self, enlarger: Relay, ending: Ending) -> Exposure {
 
 // Returns whether the relay confirmed "off" before the deadline, or a shutdown.
 fn repeat_off(enlarger: Relay, deadline: MonotonicTime) -> Bool {
+  claim result == Relay.turn_off returned :confirmed
+
   while now() < deadline and not shutdown.has_begun() {
     if enlarger.turn_off() is :confirmed { return true }
     relay.pause_before_retry()

@@ -6,9 +6,8 @@ import ./relay { Relay, answer_timeout, max_command_delay }
 // The shutdown gives up once an "off" has failed that was sent this long after the signal.
 const patience = 7s
 
-// It waits for no answer past this, since the server cuts its requests off at 8.4 s, and the exit
-// has to fit in the 10 s that many supervisors allow. An "off" that hangs at 6 s still gets a
-// retry.
+// It waits for no answer past this, since the server cuts its requests off at 8.4 s, and many
+// supervisors only allow 10 s. It leaves a retry for an "off" that hangs at 6 s.
 const time_limit = 8300ms
 
 const changed = tasks.Notify.new()
@@ -74,13 +73,27 @@ pub fn guard_lamp(enlarger: Relay) {
 // Repeats "off" for as long as a shutdown can, and returns whether the relay confirmed one. Unless
 // a shutdown has begun, it sends nothing.
 pub fn insist_on_off(enlarger: Relay) -> Bool {
+  claim result == Relay.turn_off returned :confirmed
+
+  // It never gives up in the first 7 s.
+  claim result
+    or Shutdown.began_at returned none
+    or any time_since(_) returned elapsed { elapsed >= 7s }
+
+  // It never waits for the relay beyond 10 s.
+  claim before Relay.turn_off(_, timeout) {
+    last time_since(_) returned elapsed and elapsed + timeout < 10s
+  }
+
   began = Shutdown.began_at() else return false
   loop {
-    elapsed = Clock.monotonic() - began
+    elapsed = time_since(began)
     if elapsed >= time_limit { return false }
     Shutdown.note_insisted()
     if enlarger.turn_off(min(answer_timeout, time_limit - elapsed)) is :confirmed { return true }
-    if elapsed >= patience or Clock.monotonic() >= began + time_limit { return false }
+    if elapsed >= patience or time_since(began) >= time_limit { return false }
     relay.pause_before_retry()
   }
 }
+
+fn time_since(began: MonotonicTime) -> Duration { Clock.monotonic() - began }

@@ -24,16 +24,13 @@ pub fn drive(enlarger: Relay) {
   claim never uses lamp.expose except [expose_steps]
   claim never uses Relay.turn_on except [lamp.expose, focus.light]
 
-  // Once no more runs can start, "off" is sent, unless the shutdown has already had to insist on
-  // it.
-  claim after carry_out_runs(_) returned _ {
+  // Once no more runs can start, "off" is sent, unless the shutdown has had to insist on it.
+  claim after work_until_signal(_) returned _ {
     Relay.turn_off called or Shutdown.has_insisted returned true
   }
 
   has_ended_its_runs = http.finish_before_shutdown(() => {
-    has_ended =
-      tasks.cancel_when(() => work_until_signal(enlarger), () => shutdown.guard_lamp(enlarger))
-
+    has_ended = work_until_signal(enlarger)
     is_quiet = switch_off_for_exit(enlarger)
     if has_ended and is_quiet and shutdown.has_begun() { crash_mark.remove() }
     has_ended
@@ -43,9 +40,14 @@ pub fn drive(enlarger: Relay) {
 }
 
 fn work_until_signal(enlarger: Relay) -> Bool {
-  has_ended = tasks.cancel_when(() => carry_out_runs(enlarger), shutdown.wait_for_signal)
-  if http.is_stopping() { FocusSwitch.close() }
-  has_ended
+  tasks.cancel_when(
+    () => {
+      has_ended = tasks.cancel_when(() => carry_out_runs(enlarger), shutdown.wait_for_signal)
+      if http.is_stopping() { FocusSwitch.close() }
+      has_ended
+    },
+    () => shutdown.guard_lamp(enlarger),
+  )
 }
 
 // A request that was under way at the signal may yet save a run, which would look like a crashed
