@@ -12,10 +12,12 @@ import subprocess
 import termios
 import threading
 import time
+import urllib.error
 import urllib.request
 
 switches = []  # (is_on, when the relay switched)
 delay_for = {True: 0, False: 0}  # The seconds that the relay takes to switch on, and off.
+failing_until = 0  # Until this time, the relay answers 503 without switching.
 has_command = threading.Event()
 strays = [signal.SIGHUP, signal.SIGTSTP, signal.SIGUSR1, signal.SIGUSR2, signal.SIGALRM]
 
@@ -24,6 +26,8 @@ class Relay(http.server.BaseHTTPRequestHandler):
     def do_PUT(self):
         is_on = json.loads(self.rfile.read(int(self.headers["content-length"])))["on"]
         has_command.set()
+        if time.monotonic() < failing_until:
+            return self.send_error(503)
         time.sleep(delay_for[is_on])
         switches.append((is_on, time.monotonic()))
         self.send_response(204)
@@ -393,6 +397,64 @@ def test_a_stop_on_a_disk_that_takes_no_writes():
     assert sum(is_on for is_on, _ in switches) == 1, switches
 
 
+def start_on_new_data(folder):
+    """This leaves behind any doubt about the lamp."""
+    global service
+    service.kill()
+    service.wait()
+    os.environ["DATA"] = folder
+    service = start_service()
+    switches.clear()
+
+
+def start_without_data(**settings):
+    """Returns the exit code."""
+    env = {**os.environ, "RELAY_URL": f"http://127.0.0.1:{relay.server_port}", **settings}
+    return subprocess.run([os.environ["PROGRAM"]], env=env, capture_output=True, timeout=20).returncode
+
+
+def test_starts_that_cannot_open_their_data():
+    start_on_new_data("beside_other_starts")
+    call("/focus", {})
+    assert start_without_data(DATA="mistyped", DATA_THERE="1") == 2
+    assert start_without_data(DATA="log") == 1
+    assert switches[-1][0], "the running copy's lamp was put out"
+
+    service.kill()
+    service.wait()
+    switches.clear()
+    assert start_without_data(DATA="log") == 1
+    assert [is_on for is_on, _ in switches] == [False], switches
+
+
+def test_a_crash_with_the_lamp_dark():
+    global service
+    start_on_new_data("crashed")
+    plan = call("/prints", {"base_ms": 100})
+    service.kill()
+    service.wait()
+    service = start_service()
+    try:
+        assert False, call("/runs", {"plan": plan["id"]})
+    except urllib.error.HTTPError as refusal:
+        assert refusal.code == 409 and json.load(refusal)["error"] == "lamp_in_doubt"
+
+
+def test_sigterm_during_an_outage():
+    global service, failing_until
+    start_on_new_data("outage")
+    run = call("/runs", {"plan": call("/prints", {"base_ms": 600_000})["id"]})
+    wait_until(lambda: switches and switches[-1][0])
+    del switches[:-1]  # An "off" from the start before may have come first.
+    failing_until = time.monotonic() + 6
+    service.terminate()
+    assert service.wait(20) == 1, service.returncode
+    assert not switches[-1][0], "the lamp was left on"
+
+    service = start_service()
+    check_against_relay(call("/runs/" + run["id"])["steps"][0], 0)
+
+
 relay = http.server.ThreadingHTTPServer(("127.0.0.1", 0), Relay)
 threading.Thread(target=relay.serve_forever, daemon=True).start()
 service = start_service()
@@ -419,6 +481,9 @@ try:
     for _ in range(5):  # One try can miss those 10 ms.
         test_a_stalled_reader_of_the_ready_line()
     test_a_stop_on_a_disk_that_takes_no_writes()
+    test_starts_that_cannot_open_their_data()
+    test_a_crash_with_the_lamp_dark()
+    test_sigterm_during_an_outage()
 finally:
     service.kill()
     service.wait()
