@@ -159,9 +159,9 @@ The relay can't switch itself off, so the lamp depends on the service.
   a plan while the lamp is lit, and even a stop has to wait for it. So keep the data on a local disk.
 - **Saving a plan while the lamp is lit, just as the data's files have grown enough to be rewritten.** That
   comes at most once in about 4 MB of saves. Such a save freezes the service for up to eight syncs, which on a
-  slow disk delays a step's end, a stop or a shutdown. Every other rewrite is made in the dark. Those that go
-  by the clock, after a start and every 8 hours, wait until the enlarger has been idle for a minute, and a lamp
-  that you ask for during one comes on afterwards.
+  slow disk delays a step's end, a stop or a shutdown. Asking for another run just then may do the same. Every
+  other rewrite is made in the dark. Those that go by the clock, after a start and every 8 hours, wait until the
+  enlarger has been idle for a minute, and a lamp that you ask for during one comes on afterwards.
 - **A machine that sleeps in mid-step.** The lamp burns on, and `burned_ms` leaves the sleep out, so
   the step isn't marked `mistimed` either. The focus light burns on too. **Don't close a laptop's lid to
   hide its screen.**

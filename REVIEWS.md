@@ -1,4 +1,6 @@
 # Reviews
+Bugs 1, 2, 5 and 6 below are fixed, and 3, 4 and 7 are open. A shutdown now tries for longer, and the
+owner has settled the other questions as built.
 
 ## 2027-01-07, of 9a3ddab
 I ran the built program against a fake relay on a real socket, and slowed its disk with
