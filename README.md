@@ -76,7 +76,8 @@ pauses. `POST /focus/off` doesn't touch a run's lamp, so use `POST /runs/:id/sto
 
 If the relay doesn't confirm a switch, you get 502 `relay_failed`, and **the lamp may be on.** As after a
 failed run or a crash, the service then keeps sending "off", and refuses runs and the focus light with 409
-`lamp_in_doubt` for at least 30 s. A run that was accepted during that switch is `interrupted`, with no
+`lamp_in_doubt` for at least 30 s. The exception is an "off" for a dark lamp that couldn't connect, which
+brings no refusals. A run that was accepted during that switch is `interrupted`, with no
 light. The focus light is also refused if the disk can't save that it's on, since a restart needs that to
 put it out, or if that takes over 30 s. Once you've had an error, no "on" is sent for that request.
 
@@ -146,35 +147,46 @@ way to the relay. That includes SIGKILL and a power cut. Meanwhile the service s
 refuses runs and the focus light with 409 `lamp_in_doubt`. It knows a crash by the file `running` in `DATA`,
 which a clean exit removes. After exit code 0, you can print at once.
 
-## What can still leave the lamp on
-The relay can't switch itself off, so the lamp depends on the service.
-- **Killing the service.** That's SIGKILL, a crash, a power cut, or a rarer signal that ends a
-  program, such as SIGABRT, SIGXCPU or SIGPWR. Nothing switches the lamp off until the service starts
-  again, so run it under a supervisor that restarts it.
-- **A relay that's failing at shutdown.** If it isn't back within 6 s of the signal, or acts on a late "on"
-  after the exit, the lamp stays on until the service starts again.
-- **Freezing it.** That's SIGSTOP, SIGTTIN, SIGTTOU (which a background job gets if it logs to a
-  terminal under `stty tostop`) or a debugger. The lamp stays as it is until the service is resumed.
-- **A disk that hangs in a write,** as a dead network mount does. That freezes the service if you save
-  a plan while the lamp is lit, and even a stop has to wait for it. So keep the data on a local disk.
-- **Saving a plan while the lamp is lit, just as the data's files have grown enough to be rewritten.** That
-  comes at most once in about 4 MB of saves. Such a save freezes the service for up to eight syncs, which on a
-  slow disk delays a step's end, a stop or a shutdown. Asking for another run just then may do the same. Every
-  other rewrite is made in the dark. Those that go by the clock, after a start and every 8 hours, wait until the
-  enlarger has been idle for a minute, and a lamp that you ask for during one comes on afterwards.
-- **A machine that sleeps in mid-step.** The lamp burns on, and `burned_ms` leaves the sleep out, so
-  the step isn't marked `mistimed` either. The focus light burns on too. **Don't close a laptop's lid to
-  hide its screen.**
+## Limits
+The relay can't switch itself off, so the lamp depends on the service. The service has only met fake relays,
+and it doesn't count a real lamp's warm-up or afterglow.
 
-## Two copies that share a relay
-**Give each relay one `DATA`, one `HOST` and one `PORT`.** A second start on the running copy's data sends
-the relay nothing. Nor does one that can't open its data, if something is listening on its host and port.
+**A dead or frozen service**
+- After SIGKILL, a crash, a power cut or a rarer fatal signal, the lamp stays on until the service starts
+  again, so run it under a supervisor. Even then, an invalid setting or a data file that was cut short can
+  leave the lamp on.
+- SIGSTOP, SIGTTIN, SIGTTOU or a debugger leaves the lamp as it is until the service is resumed.
+- If the machine sleeps, the lamp burns on, and `burned_ms` leaves the sleep out. **Don't close a laptop's lid
+  to hide its screen.**
 
-Copies can't see each other in any other way. So these can still send an "off" that cuts your step short,
-**while its record says that it had its whole time:**
-- A start with other data on another host or port, whether or not it can open that data.
-- A start with other data which says that the lamp may be on, as after a crash, even if its port is taken.
-- A start with other data, or none, that had the port less than 30 s ago, if the relay acts on its "off" late.
+**A slow or failing relay**
+- No step and no focus light burns shorter than the relay's answer. Requests for the focus light take turns,
+  so an "off" waits behind any "on" that came before it.
+- While the relay is failing, `{"on":false}` doesn't show that the lamp is dark.
+- If the relay isn't back within 6 s of a shutdown's signal, or acts on a late "on" after the exit, the lamp
+  stays on until the service starts again.
+
+**A slow disk**
+- After a relay's outage of over 3 s, slow syncs delay the next "off", even for a stop. With syncs of 4 s, a
+  burn was 12 s in place of 5.
+- Saving a plan while the lamp is lit can freeze the service, which delays a step's end, a stop or a shutdown.
+  That happens if the write hangs, as on a dead network mount. It also happens for up to eight syncs when the
+  data's files are rewritten, at most once in about 4 MB of saves, which asking for a run can set off too.
+- `POST /focus` during a run's last save waits, and then lights the lamp.
+- A shutdown's saves come after it gives up on the relay. With syncs of 2 s, the exit took 13 s.
+
+**Other starts.** Give each relay one `DATA`, one `HOST` and one `PORT`. In these cases, another start's "off"
+can cut your step short **while its record says that it had its whole time.**
+- A start has other data, and is on another host or port.
+- A start has other data which says that the lamp may be on, even if its port is taken.
+- A start with other data, or none, had the port less than 30 s ago, and the relay acts on its "off" late.
+- After a crash with the lamp dark, a start that's terminated before it has saved the doubt exits with 0, and
+  the next start skips the 30 s. An old "off" then cut a step of 5000 ms to 2662, while its record said
+  `completed`, with 4999.
+
+**The log**
+- If the log goes to a terminal, closing that loses the rest of it, and a terminal that's paused through the
+  exit loses its last lines. Every exposure is still saved. To keep the log, start with `2>> timer.log`.
 
 ## What's proved
 **Plans**
@@ -277,4 +289,3 @@ isn't checked again.
 - It's only tested that a second start leaves the lamp alone, that any crash leaves it in doubt, that a clean
   exit doesn't, and that a refused run gets no light. Scenes draw the mistaken settings, how a start ends, how
   late its "off" is, and what the disk is doing.
-- It has only met fake relays. A real lamp's warm-up and afterglow aren't counted.
