@@ -80,8 +80,8 @@ pub fn add_offset(id: Str, region: Str, stops: Str) -> Reply {
   anonymous().post("/plans/{id}/offsets", body)
 }
 
-pub fn post_run(plan_id: Str) -> Reply {
-  anonymous().post("/runs", json.object().put("plan", plan_id).put("pause_ms", 1000).finish())
+pub fn post_run(plan_id: Str, pause_ms: Int = 1000) -> Reply {
+  anonymous().post("/runs", json.object().put("plan", plan_id).put("pause_ms", pause_ms).finish())
 }
 
 // Plans steps of 2000, 2520 and 1000 ms. With their pauses, they start at 0, 3 s and 6.52 s.
@@ -128,7 +128,8 @@ pub fn record_of(id: Str) -> Reply { anonymous().get("/runs/{id}") }
 // Returns the run's status, and then each step's.
 pub fn statuses(id: Str) -> List<Text> {
   shown = record_of(id)
-  [shown.text_at("status")] + [0, 1, 2].map(i => shown.text_at("steps.{i}.status"))
+  [shown.text_at("status")]
+    + List.filled_by(shown.int_at("steps.size"), i => shown.text_at("steps.{i}.status"))
 }
 
 pub fn focus_for(ms: Int) -> Reply {
@@ -141,4 +142,9 @@ pub fn is_focusing() -> Bool {
   shown = anonymous().get("/focus")
   expect shown.status() == 200
   shown.json_at("on") == "true"
+}
+
+pub fn expect_conflict(reply: Reply, code: Str, message: Str) {
+  expect reply.status() == 409 and reply.text_at("error") == code
+  expect reply.text_at("message") == message
 }

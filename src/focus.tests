@@ -1,8 +1,8 @@
 // Scenes about the focus light, on a relay and a disk that work.
 import server/scenarios { Peers, anonymous, checkpoint, set_peer, wait }
 import ./darkroom {
-  FakeRelay, add_plan, add_print, focus_for, focus_off, record_of, is_focusing, post_run,
-  start_print, statuses, wait_into_step, with_exact_times,
+  FakeRelay, add_plan, add_print, add_step, expect_conflict, focus_for, focus_off, record_of,
+  is_focusing, post_run, start_print, statuses, wait_into_step, with_exact_times,
 }
 
 with scenarios, Peers = FakeRelay {}
@@ -169,5 +169,36 @@ test "a slow relay's replies wait for it, and its steady delay doesn't change th
     expect Peers.burns_ms == [1000]
     expect focus_for(1000).status() == 200
     expect focus_off().status() == 200 and Peers.lit_at is none
+  })
+}
+
+test "a refusal says what has the enlarger, and an unknown plan is 404 even then" {
+  with_exact_times(() => {
+    plan_id = add_step(2000)
+    expect post_run(plan_id).status() == 202
+    wait_into_step(0, 500ms)
+    expect_conflict(post_run(plan_id), "busy", "Another run is under way.")
+    expect_conflict(focus_for(1000), "busy", "A run is under way.")
+    expect post_run("missing").status() == 404
+
+    wait(2s)
+    expect focus_for(1000).status() == 200
+    expect_conflict(post_run(plan_id), "busy", "The focus light is on.")
+    expect post_run("missing").status() == 404
+    wait(2s)
+    expect Peers.burns_ms == [2000, 1000]
+  })
+}
+
+test "a request that's repeated under its idempotency key lights the focus light again" {
+  with_exact_times(() => {
+    printer = anonymous().with_header("idempotency-key", "the-first-focus-of-the-day")
+    for _ in 0..2 {
+      reply = printer.post("/focus", `{"ms":300}`)
+      expect reply.status() == 200 and reply.body == `{"on":true}`
+      wait(1s)
+    }
+
+    expect Peers.burns_ms == [300, 300]
   })
 }

@@ -2,11 +2,11 @@
 import tasks
 import server/scenarios {
   DiskFault, HostProcess, Peers, checkpoint, close, kill, listen_at, power_loss, program_is_running,
-  run_command, send_sigterm, set_disk_fault, set_peer, start, wait,
+  read_file, write_file, run_command, send_sigterm, set_disk_fault, set_peer, start, wait,
 }
 import ./darkroom {
-  FakeRelay, add_step, focus_for, focus_off, post_run, record_of, start_service, with_exact_times,
-  with_service,
+  FakeRelay, add_step, expect_conflict, focus_for, focus_off, post_run, record_of, start_service,
+  with_exact_times, with_service,
 }
 
 with scenarios, Peers = FakeRelay {}
@@ -150,5 +150,34 @@ test "a start that can't listen isn't taken for a crash, and doesn't hide one" {
     close("another program")
     _ = start_service()
     expect post_run(plan_id).status() == if is_clean { 202 } else { 409 }
+  })
+}
+
+test "the file that marks a crash keeps the lamp in doubt until a start has waited it out" {
+  with_exact_times(() => {
+    plan_id = add_step(500)
+    expect read_file("data/running") == ""
+    first = checkpoint()
+    send_sigterm()
+    expect first.exit_codes() == [0] and read_file("data/running") is none
+
+    write_file("data/running", "")
+    start([])
+    second = checkpoint()
+    in_doubt = "The relay has yet to confirm that the lamp is off."
+    expect_conflict(post_run(plan_id), "lamp_in_doubt", in_doubt)
+    expect_conflict(focus_for(1000), "lamp_in_doubt", in_doubt)
+    expect post_run("missing").status() == 404 and focus_off().status() == 200
+    _ = add_step(500)
+    wait(1s)
+    send_sigterm()
+    expect second.exit_codes() == [1]
+
+    start([])
+    expect_conflict(post_run(plan_id), "lamp_in_doubt", in_doubt)
+    wait(35s)
+    expect post_run(plan_id).status() == 202
+    wait(1s)
+    expect Peers.burns_ms == [500]
   })
 }

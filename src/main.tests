@@ -1,7 +1,8 @@
 // Scenes about plans. Those about the enlarger are in timer.tests.
+import json
 import tasks
 import server/scenarios { Reply, anonymous, kill, start }
-import ./darkroom { add_offset, add_plan, post_run, with_server }
+import ./darkroom { add_offset, add_plan, add_step, post_run, with_server }
 
 with scenarios
 
@@ -110,5 +111,60 @@ test "plans are listed newest first, a page at a time" {
     rest = anonymous().get("/plans?limit=2&from={first.text_at("next")}")
     expect rest.int_at("items.size") == 1 and rest.text_at("items.0.id") == ids[0]
     expect not rest.contains("next")
+  })
+}
+
+// Returns each of a plan's steps, as in "sky 1000".
+fn steps_of(id: Str) -> List<Text> {
+  json.parse(anonymous().get("/plans/{id}").body)
+    .at("steps")
+    .items()
+    .map(step => { "{step.at("name").text()} {step.at("ms").int()}" })
+}
+
+test "a region's name is compared exactly, and has 1 to 100 characters" {
+  with_server(() => {
+    id = add_plan(
+      "/prints",
+      `{"base_ms":1000,"offsets":[{"region":"sky","stops":"1"},{"region":"Sky","stops":"-1"},`
+        + `{"region":"Base","stops":"1/2"},{"region":"sky","stops":"-1"}]}`,
+    )
+
+    expect steps_of(id) == ["base 1000", "sky 1000", "Sky 500", "Base 1414"]
+    for name in ["", "x".repeat(101)] {
+      body = "\{\"base_ms\":1000,\"offsets\":[\{\"region\":\"{name}\",\"stops\":\"1\"}]}"
+      expect anonymous().post("/prints", body).status() == 400
+      expect add_offset(id, name, "1").status() == 400
+    }
+  })
+}
+
+fn downward_strip(patches: Int) -> Text {
+  json.object().put("base_ms", 1000).put("interval", "-1").put("patches", patches).finish()
+}
+
+test "a strip has 1 to 100 patches, and with just one its interval needn't go up" {
+  with_server(() => {
+    expect steps_of(add_plan("/strips", downward_strip(1))) == ["patch 1 1000"]
+    expect anonymous().post("/strips", downward_strip(each(0, 101))).status() == 400
+  })
+}
+
+fn bases_in(page: Reply) -> List<Int> {
+  json.parse(page.body).at("items").items().map(item => item.at("base_ms").int())
+}
+
+test "a page has 50 items, unless it's asked for 1 to 200" {
+  with_server(() => {
+    for base_ms in 1..=51 { _ = add_step(base_ms) }
+    first = anonymous().get("/plans")
+    expect bases_in(first) == List.filled_by(50, i => 51 - i)
+    rest = anonymous().get("/plans?from={first.text_at("next")}")
+    expect bases_in(rest) == [1] and not rest.contains("next")
+
+    for path in ["/plans", "/runs"] {
+      expect [200, 0, 201].map(limit => anonymous().get("{path}?limit={limit}").status())
+        == [200, 400, 400]
+    }
   })
 }

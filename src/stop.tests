@@ -196,3 +196,20 @@ test "whatever the disk is doing, my paper gets no light after my stop, and the 
     expect Peers.burns_ms == burns_ms + [2000, 2520, 1000]
   })
 }
+
+test "a pause lasts up to an hour, and a stop doesn't wait for its end" {
+  with_exact_times(() => {
+    plan_id = add_plan("/prints", `{"base_ms":300,"offsets":[{"region":"sky","stops":"+1"}]}`)
+    for pause_ms in [-1, 3_600_001] { expect post_run(plan_id, pause_ms).status() == 400 }
+    expect anonymous().get("/runs").int_at("items.size") == 0
+
+    started = post_run(plan_id, pause_ms: 3_600_000)
+    expect started.status() == 202
+    id = started.text_at("id")
+    wait(1s)
+    expect stop(id).status() == 202
+    wait(1s)
+    expect statuses(id) == ["stopped", "completed", "not_started"]
+    expect Peers.burns_ms == [300] and Peers.lit_at is none
+  })
+}

@@ -413,6 +413,14 @@ def start_without_data(**settings):
     return subprocess.run([os.environ["PROGRAM"]], env=env, capture_output=True, timeout=20).returncode
 
 
+def test_a_start_with_no_relay():
+    env = {**os.environ, "DATA": "never_made"}
+    env.pop("RELAY_URL", None)
+    ended = subprocess.run([os.environ["PROGRAM"]], env=env, capture_output=True, timeout=20)
+    assert ended.returncode == 2 and b"RELAY_URL" in ended.stderr, ended
+    assert not os.path.exists("never_made")
+
+
 def test_starts_that_cannot_open_their_data():
     start_on_new_data("beside_other_starts")
     call("/focus", {})
@@ -481,6 +489,7 @@ try:
     for _ in range(5):  # One try can miss those 10 ms.
         test_a_stalled_reader_of_the_ready_line()
     test_a_stop_on_a_disk_that_takes_no_writes()
+    test_a_start_with_no_relay()
     test_starts_that_cannot_open_their_data()
     test_a_crash_with_the_lamp_dark()
     test_sigterm_during_an_outage()
