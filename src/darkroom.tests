@@ -3,16 +3,15 @@ import fake_net { Network }
 import json
 import sim
 import server/scenarios {
-  FakeResponse, HostProcess, PeerRequest, Peers, Reply, anonymous, becomes_true, checkpoint,
-  peer_address, start_command, wait,
+  FakeResponse, HostProcess, PeerRequest, Peers, Reply, anonymous, becomes_true, peer_address,
+  start_command, wait,
 }
 import ./main
 
 // A relay that keeps what really happened to the lamp.
 pub shared type FakeRelay {
-  pub lit_at: Moment? = none,
+  pub lit_at: MonotonicTime? = none,
   pub burns_ms: List<Int> = [],
-  pub burning_since: MonotonicTime? = none,
   pub on_answer_ms: Int = 0,  // It switches at once, and answers this much later.
   pub off_answer_ms: Int = 0,
 }
@@ -22,12 +21,11 @@ pub FakeRelay is Peers {
     expect request.route == ["PUT", "lamp"]
     if json.parse(request.body).at("on").bool() catch _ { panic("it's on or off") } {
       expect @lit_at is none  // Two exposures never overlap.
-      @lit_at = request.at
-      @burning_since = Clock.monotonic()
-    } else {
-      // `request.at` is a date in whole milliseconds, so a difference of two can be one out.
-      if @burning_since.take() is some(since) { @burns_ms.push((Clock.monotonic() - since).ms()) }
-      @lit_at = none
+
+      // `request.at` is a date in whole milliseconds, so a difference of two could be one out.
+      @lit_at = Clock.monotonic()
+    } else if @lit_at.take() is some(since) {
+      @burns_ms.push((Clock.monotonic() - since).ms())
     }
 
     FakeResponse {
@@ -38,6 +36,8 @@ pub FakeRelay is Peers {
 }
 
 with Peers = FakeRelay {}
+
+pub fn light_by_hand() { Peers.lit_at = Clock.monotonic() }
 
 pub fn with_server(scene: fn()) {
   scenarios.run(main.main, settings: ["RELAY_URL={peer_address("relay")}"], scene)
@@ -109,18 +109,22 @@ pub fn start_step(ms: Int) -> Text {
   reply.text_at("id")
 }
 
-// Waits until the lamp has been burning this long for a step, counting from 0.
-pub fn wait_into_step(index: Int, time: Duration) {
-  // `becomes_true` looks less and less often, so it can overshoot a short time.
-  for _ in 0..200 {
+pub fn wait_until(time: MonotonicTime) { wait(time - Clock.monotonic()) }
+
+// Waits until the lamp has been burning this long for a step, counting from 0. The focus light
+// counts as a step. It has to come on within `patience`.
+pub fn wait_into_step(index: Int, time: Duration, patience: Duration = 10s) {
+  // `becomes_true` only looks every 400 ms, so it can overshoot a short time.
+  deadline = Clock.monotonic() + patience
+  while Clock.monotonic() < deadline {
     if Peers.burns_ms.size == index and Peers.lit_at is some(lit_at) {
-      return wait(lit_at + time - Moment.from_ms(checkpoint().at))
+      return wait_until(lit_at + time)
     }
 
     wait(50ms)
   }
 
-  panic("that step wasn't lit within 10 s")
+  panic("that step wasn't lit in time")
 }
 
 pub fn record_of(id: Str) -> Reply { anonymous().get("/runs/{id}") }

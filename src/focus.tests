@@ -1,8 +1,8 @@
 // Scenes about the focus light, on a relay and a disk that work.
 import server/scenarios { Peers, anonymous, checkpoint, set_peer, wait }
 import ./darkroom {
-  FakeRelay, add_plan, add_print, add_step, expect_conflict, focus_for, focus_off, record_of,
-  is_focusing, post_run, start_print, statuses, wait_into_step, with_exact_times,
+  FakeRelay, add_plan, add_print, add_step, expect_conflict, focus_for, focus_off, is_focusing,
+  light_by_hand, post_run, record_of, start_print, statuses, wait_into_step, with_exact_times,
 }
 
 with scenarios, Peers = FakeRelay {}
@@ -156,7 +156,7 @@ test "switching the focus light off during a run leaves the run's lamp alone" {
 
 test "switching the focus light off puts out a lamp that was lit by hand" {
   with_exact_times(() => {
-    Peers.lit_at = Moment.epoch()
+    light_by_hand()
     expect focus_off().status() == 200 and Peers.lit_at is none
   })
 }

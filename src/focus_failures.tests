@@ -1,8 +1,8 @@
 // Scenes in which the relay, the disk or the service itself fails around the focus light.
 import tasks
 import server/scenarios {
-  Peers, Reply, anonymous, becomes_true, checkpoint, kill, power_loss, send_sigterm, set_disk_fault,
-  set_peer, start, wait,
+  Peers, Reply, anonymous, checkpoint, kill, power_loss, send_sigterm, set_disk_fault, set_peer,
+  start, wait,
 }
 import ./darkroom {
   FakeRelay, add_print, focus_for, focus_off, is_focusing, post_run, statuses, wait_into_step,

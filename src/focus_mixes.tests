@@ -35,7 +35,7 @@ test "after any presses, the relay has seen just the burns that the rule gives" 
       match press {
         :on(ms) => {
           expect focus_for(ms).body == `{"on":true}`
-          lit_at = Peers.burning_since else panic("the lamp is on when the reply comes")
+          lit_at = Peers.lit_at else panic("the lamp is on when the reply comes")
           if model.lit is some((first, _)) {
             model.lit = (first, now + Duration.from_ms(ms))
           } else {

@@ -2,11 +2,11 @@
 import tasks
 import server/scenarios {
   DiskFault, HostProcess, Peers, checkpoint, close, kill, listen_at, power_loss, program_is_running,
-  read_file, write_file, run_command, send_sigterm, set_disk_fault, set_peer, start, wait,
+  read_file, run_command, send_sigterm, set_disk_fault, set_peer, start, wait, write_file,
 }
 import ./darkroom {
-  FakeRelay, add_step, expect_conflict, focus_for, focus_off, post_run, record_of, start_service,
-  with_exact_times, with_service,
+  FakeRelay, add_step, expect_conflict, focus_for, focus_off, light_by_hand, post_run, record_of,
+  start_service, with_exact_times, with_service,
 }
 
 with scenarios, Peers = FakeRelay {}
@@ -122,7 +122,7 @@ test "however a start ends, and however late its \"off\" is, the next one's step
 test "an \"off\" for a dark lamp doesn't wait for the disk" {
   with_service(service => {
     is_shutdown = each(false, true)
-    Peers.lit_at = Moment.epoch()  // It was lit by hand.
+    light_by_hand()
     set_disk_fault(:slow(2s), optional: true)
     _ = tasks.all(
       () => if is_shutdown { service.signal(:term) } else { _ = focus_off() },

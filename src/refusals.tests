@@ -2,7 +2,7 @@
 import tasks
 import server/scenarios { DiskFault, Peers, anonymous, checkpoint, set_disk_fault, wait }
 import ./darkroom {
-  FakeRelay, add_step, focus_for, focus_off, is_focusing, post_run, with_exact_times,
+  FakeRelay, add_step, focus_for, focus_off, is_focusing, post_run, wait_until, with_exact_times,
 }
 
 with scenarios, Peers = FakeRelay {}
@@ -31,7 +31,7 @@ test "a focus light that's refused during a long sync never comes on" {
       },
     )
 
-    wait(began + 70s - Clock.monotonic())
+    wait_until(began + 70s)
     expect not since.outgoing_calls("PUT").any(call => call.contains("true")) and not is_focusing()
     expect focus_for(500).status() == 200
     wait(1s)

@@ -2,9 +2,9 @@
 // scene, so test/darkroom.py sends a real one, and it also closes a real terminal.
 import json
 import unix { SignalKind }
-import server/scenarios { HostProcess, Peers, anonymous, checkpoint, wait }
+import server/scenarios { HostProcess, Peers, anonymous, wait }
 import ./darkroom {
-  FakeRelay, add_plan, add_print, post_run, record_of, start_service, with_service,
+  FakeRelay, add_plan, add_print, post_run, record_of, start_service, wait_until, with_service,
 }
 
 with scenarios, Peers = FakeRelay {}
@@ -13,14 +13,12 @@ with scenarios, Peers = FakeRelay {}
 const sky_print = `{"base_ms":1200,"offsets":[{"region":"sky","stops":"+1"}]}`
 
 // Returns the run's id, and when it first lit the lamp.
-fn start_run(print: Str) -> (Text, Moment) {
+fn start_run(print: Str) -> (Text, MonotonicTime) {
   body = json.object().put("plan", add_plan("/prints", print)).put("pause_ms", 300).finish()
   id = anonymous().post("/runs", body).text_at("id")
   wait(20ms)
   (id, Peers.lit_at else panic("the first step has begun"))
 }
-
-fn wait_until(time: Moment) { wait(time - Moment.from_ms(checkpoint().at)) }
 
 // The relay, the record and the log all have to say that the step burned this long.
 fn expect_step(service: HostProcess, id: Str, index: Int, status: Str, burned_ms: Int) {

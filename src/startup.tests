@@ -4,7 +4,8 @@ import server/scenarios {
   write_file,
 }
 import ./darkroom {
-  FakeRelay, focus_for, record_of, start_print, start_step, wait_into_step, with_service,
+  FakeRelay, focus_for, light_by_hand, record_of, start_print, start_step, wait_into_step,
+  with_service,
 }
 
 with scenarios, Peers = FakeRelay {}
@@ -82,7 +83,7 @@ test "whenever a start is terminated, a lamp that was lit by hand is put out" (
   with_service(service => {
     service.signal(:term)
     expect service.wait_for_exit(10s) == 0
-    Peers.lit_at = Moment.epoch()
+    light_by_hand()
     start_and_end(shutdown, shutdown_ms)
     expect Peers.lit_at is none
   })

@@ -2,10 +2,10 @@
 import json
 import tasks
 import server/scenarios {
-  DiskFault, Peers, Reply, set_peer, anonymous, becomes_true, checkpoint, set_disk_fault, wait,
+  DiskFault, Peers, Reply, set_peer, anonymous, checkpoint, set_disk_fault, wait,
 }
 import ./darkroom {
-  FakeRelay, add_plan, post_run, record_of, start_print, statuses, with_exact_times,
+  FakeRelay, add_plan, post_run, record_of, start_print, statuses, wait_into_step, with_exact_times,
 }
 
 with scenarios, Peers = FakeRelay {}
@@ -15,13 +15,6 @@ fn start_long_print() -> Text {
   plan_id = add_plan("/prints", `{"base_ms":4000,"offsets":[{"region":"sky","stops":"0"}]}`)
   body = json.object().put("plan", plan_id).put("pause_ms", 2000).finish()
   anonymous().post("/runs", body).text_at("id")
-}
-
-// Waits until the lamp has been burning this long.
-fn wait_while_lit(time: Duration) {
-  expect becomes_true(10s, () => Peers.burning_since is not none)
-  since = Peers.burning_since else panic("it's lit")
-  wait(since + time - Clock.monotonic())
 }
 
 // An empty `key` sends no idempotency key.
@@ -35,9 +28,9 @@ test "a stop puts the lamp out on a disk that takes no writes, and is recorded o
   with_exact_times(() => {
     since = checkpoint()
     id = start_long_print()
-    wait_while_lit(500ms)
+    wait_into_step(0, 500ms)
     set_disk_fault(each(:full, :error))
-    wait_while_lit(1s)
+    wait_into_step(0, 1s)
     expect stop(id).status() == 202
     wait(10s)
     expect Peers.lit_at is none and Peers.burns_ms == [1000]
@@ -58,7 +51,7 @@ test "a stop doesn't wait for a slow disk to put the lamp out" {
   with_exact_times(() => {
     set_disk_fault(:slow(1500ms))
     id = start_long_print()
-    wait_while_lit(1s)
+    wait_into_step(0, 1s)
     expect stop(id).status() == 202
     wait(20s)
     expect Peers.lit_at is none and Peers.burns_ms == [1000]
@@ -71,7 +64,7 @@ test "a stop of an ended run or an unknown one leaves the run that's under way a
     earlier = start_print()
     wait(10s)
     id = start_print()
-    wait_while_lit(500ms)
+    wait_into_step(3, 500ms)
     expect stop(earlier).status() == 409 and stop("missing").status() == 404
     wait(10s)
     expect statuses(id) == ["completed", "completed", "completed", "completed"]
@@ -82,11 +75,11 @@ test "a stop of an ended run or an unknown one leaves the run that's under way a
 test "a stop that's repeated under its idempotency key gets its first reply, and stops no more" {
   with_exact_times(() => {
     earlier = start_print()
-    wait_while_lit(500ms)
+    wait_into_step(0, 500ms)
     first = stop(earlier, first_key)
     wait(1s)
     id = start_print()
-    wait_while_lit(500ms)
+    wait_into_step(1, 500ms)
     again = stop(earlier, first_key)
     expect first.status() == 202 and again.status() == 202 and again.body == first.body
     wait(10s)
@@ -98,7 +91,7 @@ test "a stop that's repeated under its idempotency key gets its first reply, and
 test "a stop's idempotency key isn't saved until the lamp is out, since a save can hang the service" {
   with_exact_times(() => {
     id = start_print()
-    wait_while_lit(500ms)
+    wait_into_step(0, 500ms)
     set_peer("relay", :slow(300ms))
     expect stop(id, first_key).status() == 202
     expect Peers.lit_at is none
@@ -110,7 +103,7 @@ test "stops of several runs at once end just the one that's under way" {
     earlier = start_print()
     wait(10s)
     id = start_print()
-    wait_while_lit(500ms)
+    wait_into_step(3, 500ms)
     ids = [id, earlier, "missing", earlier]
     replies = simulate(only: [], () => tasks.map(ids, named => stop(named).status()))
     expect replies == [202, 409, 404, 409]
@@ -139,7 +132,7 @@ fn set_disk(disk: Disk) {
 fn stop_and_count_light(id: Str, key: Str) -> List<Int> {
   is_under_way = record_of(id).text_at("status") == "running"
   var burns_ms = copy Peers.burns_ms
-  if Peers.burning_since is some(since) { burns_ms.push((Clock.monotonic() - since).ms()) }
+  if Peers.lit_at is some(since) { burns_ms.push((Clock.monotonic() - since).ms()) }
   expect stop(id, key).status() == if is_under_way { 202 } else { 409 }
   burns_ms
 }

@@ -1,11 +1,10 @@
 import json
 import server/scenarios {
-  becomes_true, send_sigterm, set_disk_fault, start, write, Peers, Reply, anonymous, checkpoint,
-  set_peer, wait,
+  Peers, anonymous, checkpoint, send_sigterm, set_disk_fault, set_peer, start, wait, write,
 }
 import ./darkroom {
-  FakeRelay, add_plan, add_print, record_of, start_print, statuses, post_run, wait_into_step,
-  with_exact_times, with_server,
+  FakeRelay, add_plan, add_print, light_by_hand, post_run, record_of, start_print, statuses,
+  wait_into_step, with_exact_times, with_server,
 }
 
 with scenarios, Peers = FakeRelay {}
@@ -162,7 +161,7 @@ test "SIGTERM between two steps starts no more" {
 
 test "SIGTERM puts out a lamp that was lit by hand" {
   with_server(() => {
-    Peers.lit_at = Moment.epoch()
+    light_by_hand()
     send_sigterm()
     expect Peers.lit_at is none
   })

@@ -4,14 +4,13 @@ import server/scenarios {
   set_peer, start, wait,
 }
 import ./darkroom {
-  FakeRelay, add_step, focus_for, focus_off, post_run, record_of, with_exact_times,
+  FakeRelay, add_step, focus_for, focus_off, post_run, record_of, wait_into_step, wait_until,
+  with_exact_times,
 }
 
 with scenarios, Peers = FakeRelay {}
 
 type Burn = whole_step | stopped_step | terminated_step | whole_focus | switched_off_focus
-
-fn wait_until(time: MonotonicTime) { wait(time - Clock.monotonic()) }
 
 // Asks for the lamp at this time, and expects it to go out just `ms` after it comes on.
 fn expect_exact_burn(burn: Burn, asked_at: MonotonicTime, ms: Int) {
@@ -26,8 +25,7 @@ fn expect_exact_burn(burn: Burn, asked_at: MonotonicTime, ms: Int) {
     id = post_run(plan_id).text_at("id")
   }
 
-  while Peers.burning_since is none { wait(50ms) }
-  wait_until((Peers.burning_since else panic("it's lit")) + Duration.from_ms(ms))
+  wait_into_step(earlier.size, Duration.from_ms(ms), patience: 1m)  // It may follow a rewrite.
   match burn {
     :stopped_step => expect anonymous().post("/runs/{id}/stop", "").status() == 202
     :terminated_step => send_sigterm()
