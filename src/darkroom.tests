@@ -3,8 +3,8 @@ import fake_net { Network }
 import json
 import sim
 import server/scenarios {
-  FakeResponse, HostProcess, PeerRequest, Peers, Reply, anonymous, becomes_true, peer_address,
-  start_command, wait,
+  DiskFault, FakeResponse, HostProcess, PeerRequest, Peers, Reply, anonymous, becomes_true,
+  peer_address, set_disk_fault, start_command, wait,
 }
 import ./main
 
@@ -84,6 +84,13 @@ pub fn post_run(plan_id: Str, pause_ms: Int = 1000) -> Reply {
   anonymous().post("/runs", json.object().put("plan", plan_id).put("pause_ms", pause_ms).finish())
 }
 
+// Returns the run's id.
+pub fn start_run(plan_id: Str, pause_ms: Int = 1000) -> Text {
+  reply = post_run(plan_id, pause_ms)
+  expect reply.status() == 202
+  reply.text_at("id")
+}
+
 // Plans steps of 2000, 2520 and 1000 ms. With their pauses, they start at 0, 3 s and 6.52 s.
 pub fn add_print() -> Text {
   add_plan(
@@ -92,21 +99,28 @@ pub fn add_print() -> Text {
   )
 }
 
-pub fn start_print() -> Text {
-  reply = post_run(add_print())
-  expect reply.status() == 202
-  reply.text_at("id")
-}
+pub fn start_print() -> Text { start_run(add_print()) }
 
 // Plans a print that has just one step.
 pub fn add_step(ms: Int) -> Text {
   add_plan("/prints", json.object().put("base_ms", ms).finish())
 }
 
-pub fn start_step(ms: Int) -> Text {
-  reply = post_run(add_step(ms))
-  expect reply.status() == 202
-  reply.text_at("id")
+pub fn start_step(ms: Int) -> Text { start_run(add_step(ms)) }
+
+pub type Disk = sound | full | failing | slow
+pub type BadDisk = Disk where it is not :sound
+
+// `sync` is how long a slow disk takes. A drawn scene may end before it uses the disk again.
+pub fn set_disk(disk: Disk, sync: Duration) {
+  fault: DiskFault = match disk {
+    :sound => :ok
+    :full => :full
+    :failing => :error
+    :slow => :slow(sync)
+  }
+
+  set_disk_fault(fault, optional: true)
 }
 
 pub fn wait_until(time: MonotonicTime) { wait(time - Clock.monotonic()) }

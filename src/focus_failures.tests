@@ -5,7 +5,7 @@ import server/scenarios {
   start, wait,
 }
 import ./darkroom {
-  FakeRelay, add_print, focus_for, focus_off, is_focusing, post_run, statuses, wait_into_step,
+  Disk, FakeRelay, add_print, focus_for, focus_off, is_focusing, post_run, statuses, wait_into_step,
   with_exact_times, with_server,
 }
 

@@ -1,12 +1,12 @@
 // Scenes in which an "off" is still on its way to the relay when the service starts again.
 import tasks
 import server/scenarios {
-  DiskFault, HostProcess, Peers, checkpoint, close, kill, listen_at, power_loss, program_is_running,
-  read_file, run_command, send_sigterm, set_disk_fault, set_peer, start, wait, write_file,
+  HostProcess, Peers, checkpoint, close, kill, listen_at, power_loss, program_is_running, read_file,
+  run_command, send_sigterm, set_disk_fault, set_peer, start, wait, write_file,
 }
 import ./darkroom {
-  FakeRelay, add_step, expect_conflict, focus_for, focus_off, light_by_hand, post_run, record_of,
-  start_service, with_exact_times, with_service,
+  Disk, FakeRelay, add_step, expect_conflict, focus_for, focus_off, light_by_hand, post_run,
+  record_of, set_disk, start_service, with_exact_times, with_service,
 }
 
 with scenarios, Peers = FakeRelay {}
@@ -57,7 +57,6 @@ test "after a clean exit, a run can start at once" {
 }
 
 type End = killed | power_cut | terminated | terminated_then_killed
-type Disk = prompt | slow | full | failing
 type DelayMs = Int where 0 <= it <= 29_000
 type EndMs = Int where 10 <= it <= 4000
 
@@ -87,14 +86,7 @@ test "however a start ends, and however late its \"off\" is, the next one's step
   with_exact_times(() => {
     plan_id = add_step(30_000)
     since = checkpoint()
-    fault: DiskFault = match disk {
-      :prompt => :ok
-      :slow => :slow(1s)
-      :full => :full
-      :failing => :error
-    }
-
-    set_disk_fault(fault, optional: true)
+    set_disk(disk, sync: 1s)
     set_peer("relay", :slow(Duration.from_ms(delay_ms)), optional: true)
     _ = tasks.all(
       () => if is_off_asked_for { _ = focus_off() },

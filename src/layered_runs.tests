@@ -5,7 +5,8 @@ import server/scenarios {
   set_peer, start, wait,
 }
 import ./darkroom {
-  FakeRelay, add_offset, add_plan, post_run, record_of, statuses, wait_into_step, with_exact_times,
+  FakeRelay, add_offset, add_plan, post_run, record_of, start_run, statuses, wait_into_step,
+  with_exact_times,
 }
 
 with scenarios, Peers = FakeRelay {}
@@ -60,15 +61,13 @@ fn add_portrait() -> Text {
   add_plan("/prints", "\{\"layered\":true,\"base_ms\":2000,\"offsets\":{offsets}}")
 }
 
-fn run_briskly(plan_id: Str) -> Reply {
-  anonymous().post("/runs", json.object().put("plan", plan_id).put("pause_ms", 300).finish())
-}
+const brisk_ms = 300  // The pause between steps.
 
 test "a layered print builds each area up to the total that it had when the run started" {
   with_exact_times(() => {
     since = checkpoint()
     plan_id = add_portrait()
-    started = run_briskly(plan_id)
+    started = post_run(plan_id, brisk_ms)
     id = started.text_at("id")
     expect started.status() == 202 and light_in(started) == ["base 0±0", "sky 0±0", "face 0±0"]
 
@@ -94,7 +93,7 @@ test "a layered print builds each area up to the total that it had when the run 
 test "SIGTERM during a dodge leaves the dodged region with just the first step's light" {
   with_exact_times(() => {
     since = checkpoint()
-    id = run_briskly(add_portrait()).text_at("id")
+    id = start_run(add_portrait(), brisk_ms)
     wait_into_step(1, 300ms)
     send_sigterm()
     expect Peers.lit_at is none
@@ -109,7 +108,7 @@ test "SIGTERM during a dodge leaves the dodged region with just the first step's
 
 test "a stop's reply has the light so far, and the record then gains the cut-short burn" {
   with_exact_times(() => {
-    id = run_briskly(add_portrait()).text_at("id")
+    id = start_run(add_portrait(), brisk_ms)
     wait_into_step(2, 100ms)
     expect light_in(anonymous().post("/runs/{id}/stop", ""))
       == ["base 2000±0", "sky 2000±0", "face 1414±0"]
@@ -123,7 +122,7 @@ test "after a crash during a burn, only the burned region's light is in doubt" {
   with_exact_times(() => {
     Peers.on_answer_ms = 1
     Peers.off_answer_ms = 3
-    id = run_briskly(add_portrait()).text_at("id")
+    id = start_run(add_portrait(), brisk_ms)
     wait_into_step(2, 400ms)
     if each(true, false) { kill() } else { power_loss() }
     start([])
@@ -139,7 +138,7 @@ test "after a crash during a burn, only the burned region's light is in doubt" {
 
 test "if the relay fails during a dodge, every other area has only a least time" {
   with_exact_times(() => {
-    id = run_briskly(add_portrait()).text_at("id")
+    id = start_run(add_portrait(), brisk_ms)
     wait_into_step(1, 300ms)
     set_peer("relay", :down)
     wait(10s)
@@ -257,7 +256,7 @@ test "however and whenever a layered run ends, each area's light is true" (
   after_ms: UpsetMs,
 ) {
   with_exact_times(() => {
-    id = run_briskly(if is_strip { add_strip() } else { add_portrait() }).text_at("id")
+    id = start_run(if is_strip { add_strip() } else { add_portrait() }, brisk_ms)
     wait(Duration.from_ms(after_ms))
     match upset {
       :stop => _ = anonymous().post("/runs/{id}/stop", "")

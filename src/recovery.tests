@@ -1,10 +1,11 @@
 import json
 import server/scenarios {
-  DiskFault, Peers, anonymous, becomes_true, checkpoint, kill, power_loss, run_command,
-  send_sigterm, set_disk_fault, set_peer, start, wait, write_file,
+  Peers, anonymous, becomes_true, checkpoint, kill, power_loss, run_command, send_sigterm,
+  set_disk_fault, set_peer, start, wait, write_file,
 }
 import ./darkroom {
-  FakeRelay, add_print, post_run, record_of, start_print, statuses, with_exact_times, with_server,
+  BadDisk, Disk, FakeRelay, add_print, post_run, record_of, set_disk, start_print, statuses,
+  with_exact_times, with_server,
 }
 
 with scenarios, Peers = FakeRelay {}
@@ -155,24 +156,17 @@ test "if the disk is full just as a step ends, its light is recorded once there'
   })
 }
 
-type Outage = full | failing | hanging
 type OutageMs = Int where 1 <= it <= 8000  // The print takes 7.52 s.
 
 test "whenever the disk fails for a while, the record has just the light that the paper got" (
-  outage: Outage,
+  disk: BadDisk,
   from_ms: OutageMs,
   length_ms: OutageMs,
 ) {
   with_exact_times(() => {
     id = start_print()
     wait(Duration.from_ms(from_ms))
-    fault: DiskFault = match outage {
-      :full => :full
-      :failing => :error
-      :hanging => :slow(6s)
-    }
-
-    set_disk_fault(fault, optional: true)
+    set_disk(disk, sync: 6s)
     wait(Duration.from_ms(length_ms))
     set_disk_fault(:ok)
     wait(70s)

@@ -1,16 +1,17 @@
 // Scenes in which a request for light is refused while the disk is still working on it.
 import tasks
-import server/scenarios { DiskFault, Peers, anonymous, checkpoint, set_disk_fault, wait }
+import server/scenarios { Peers, anonymous, checkpoint, set_disk_fault, wait }
 import ./darkroom {
-  FakeRelay, add_step, focus_for, focus_off, is_focusing, post_run, wait_until, with_exact_times,
+  BadDisk, FakeRelay, add_step, focus_for, focus_off, is_focusing, post_run, set_disk, wait_until,
+  with_exact_times,
 }
 
 with scenarios, Peers = FakeRelay {}
 
 // After the 5 s that the timer allows a save, the store waits for it anew, and a scene's disk takes
 // that for another sync.
-fn saves_taking(time: Duration) -> DiskFault {
-  :slow(if time > 10s { time - 5s } else { time })
+fn sync_for_saves_of(time: Duration) -> Duration {
+  if time > 10s { time - 5s } else { time }
 }
 
 test "a focus light that's refused during a long sync never comes on" {
@@ -19,7 +20,7 @@ test "a focus light that's refused during a long sync never comes on" {
     since = checkpoint()
     began = Clock.monotonic()
     is_switched_off = each(false, true)
-    set_disk_fault(saves_taking(35s))
+    set_disk_fault(:slow(sync_for_saves_of(35s)))
     _ = tasks.all(
       () => {
         expect focus_for(5000).status() == 503 and 30s <= Clock.monotonic() - began < 30_010ms
@@ -44,13 +45,14 @@ type Asks = List<(GapMs, Ask)> where 1 <= it.size <= 3
 type GapMs = Int where 0 <= it <= 10_000
 type TroubleMs = Int where 10 <= it <= 40_000
 type AnswerMs = Int where 0 <= it <= 1900
-type SyncMs = Int where 0 <= it <= 70_000
+type SaveMs = Int where 0 <= it <= 70_000
 type NearMs = Int where 27_000 <= it <= 34_000  // Around the 30 s that a request has.
-type Trouble = slow(SyncMs) | near_the_limit(NearMs) | full | failing
 
-test "whatever the disk does, the lamp is lit just if a request for it was accepted" (
+// Makes requests for light while the disk is bad, and expects light just if one was accepted.
+fn expect_no_refused_light(
   asks: Asks,
-  trouble: Trouble,
+  disk: BadDisk,
+  save_ms: Int,
   trouble_ms: TroubleMs,
   is_behind_a_plan: Bool,
   answer_ms: AnswerMs,
@@ -59,14 +61,7 @@ test "whatever the disk does, the lamp is lit just if a request for it was accep
     plan_id = add_step(3000)
     wait(2s)
     Peers.on_answer_ms = answer_ms
-    fault: DiskFault = match trouble {
-      :slow(ms) => saves_taking(Duration.from_ms(ms))
-      :near_the_limit(ms) => saves_taking(Duration.from_ms(ms))
-      :full => :full
-      :failing => :error
-    }
-
-    set_disk_fault(fault, optional: true)
+    set_disk(disk, sync_for_saves_of(Duration.from_ms(save_ms)))
     (replies, _, _) = tasks.all(
       () => tasks.map(asks, ((gap_ms, ask)) => {
         wait(Duration.from_ms(gap_ms))
@@ -86,11 +81,32 @@ test "whatever the disk does, the lamp is lit just if a request for it was accep
   })
 }
 
+test "whatever the disk does, the lamp is lit just if a request for it was accepted" (
+  asks: Asks,
+  disk: BadDisk,
+  save_ms: SaveMs,
+  trouble_ms: TroubleMs,
+  is_behind_a_plan: Bool,
+  answer_ms: AnswerMs,
+) {
+  expect_no_refused_light(asks, disk, save_ms, trouble_ms, is_behind_a_plan, answer_ms)
+}
+
+test "however near its limit a save ends, the lamp is lit just if a request for it was accepted" (
+  asks: Asks,
+  save_ms: NearMs,
+  trouble_ms: TroubleMs,
+  is_behind_a_plan: Bool,
+  answer_ms: AnswerMs,
+) {
+  expect_no_refused_light(asks, :slow, save_ms, trouble_ms, is_behind_a_plan, answer_ms)
+}
+
 test "a focus light whose save ends just in time is accepted, even if the relay is slow to answer" {
   with_exact_times(() => {
     wait(2s)
     Peers.on_answer_ms = each(0, 1900)
-    set_disk_fault(saves_taking(29_900ms))
+    set_disk_fault(:slow(sync_for_saves_of(29_900ms)))
     expect focus_for(5000).status() == 200
     set_disk_fault(:ok)
     wait(10s)

@@ -1,10 +1,10 @@
 // Scenes in which the service gets signals that mustn't disturb it. Ctrl-Z suspends nothing in a
 // scene, so test/darkroom.py sends a real one, and it also closes a real terminal.
-import json
 import unix { SignalKind }
 import server/scenarios { HostProcess, Peers, anonymous, wait }
 import ./darkroom {
-  FakeRelay, add_plan, add_print, post_run, record_of, start_service, wait_until, with_service,
+  FakeRelay, add_plan, add_print, post_run, record_of, start_run, start_service, wait_until,
+  with_service,
 }
 
 with scenarios, Peers = FakeRelay {}
@@ -13,9 +13,8 @@ with scenarios, Peers = FakeRelay {}
 const sky_print = `{"base_ms":1200,"offsets":[{"region":"sky","stops":"+1"}]}`
 
 // Returns the run's id, and when it first lit the lamp.
-fn start_run(print: Str) -> (Text, MonotonicTime) {
-  body = json.object().put("plan", add_plan("/prints", print)).put("pause_ms", 300).finish()
-  id = anonymous().post("/runs", body).text_at("id")
+fn light_first_step(print: Str) -> (Text, MonotonicTime) {
+  id = start_run(add_plan("/prints", print), pause_ms: 300)
   wait(20ms)
   (id, Peers.lit_at else panic("the first step has begun"))
 }
@@ -36,7 +35,7 @@ test "hang-ups before a run, in its steps or in its pause don't disturb it" {
   with_service(service => {
     is_once = each(true, false)
     if not is_once { service.signal(:hup) }
-    (id, began) = start_run(sky_print)
+    (id, began) = light_first_step(sky_print)
     times: List<Duration> = if is_once { [500ms] } else { [1300ms, 1400ms, 2000ms] }
     for time in times {
       wait_until(began + time)
@@ -53,7 +52,7 @@ test "hang-ups before a run, in its steps or in its pause don't disturb it" {
 
 test "SIGTERM cuts a step short as usual, with a hang-up before it or just after" {
   with_service(service => {
-    (id, began) = start_run(`{"base_ms":12000}`)
+    (id, began) = light_first_step(`{"base_ms":12000}`)
     is_hang_up_first = each(false, true)
     wait_until(began + 1s)
     if is_hang_up_first { service.signal(:hup) }
@@ -72,7 +71,7 @@ test "SIGTERM cuts a step short as usual, with a hang-up before it or just after
 
 test "Ctrl-Z, SIGUSR1, SIGUSR2 and SIGALRM don't disturb a run" {
   with_service(service => {
-    (id, began) = start_run(sky_print)
+    (id, began) = light_first_step(sky_print)
     wait_until(began + 500ms)
     service.signal(:tstp)
     wait_until(began + 2s)
@@ -88,7 +87,7 @@ test "Ctrl-Z, SIGUSR1, SIGUSR2 and SIGALRM don't disturb a run" {
   })
 }
 
-// A time since the lamp was first lit, from after `start_run` returns to after `sky_print` ends.
+// A time since the lamp was first lit, from after `light_first_step` returns to after the run ends.
 type SignalMs = Int where 100 <= it <= 4200
 
 type Shutdown = sigterm | ctrl_c
@@ -105,7 +104,7 @@ fn expect_no_effect(
 ) {
   with_service(service => {
     for kind in early { service.signal(kind) }
-    (id, began) = start_run(sky_print)
+    (id, began) = light_first_step(sky_print)
     for (ms, kind) in timed.filter(((ms, _)) => ms <= shutdown_ms).sorted_by(((ms, _)) => ms) {
       wait_until(began + Duration.from_ms(ms))
       service.signal(kind)

@@ -1,20 +1,17 @@
 // Scenes in which the printer stops a run, on a disk that may be slow, full or broken.
 import json
 import tasks
-import server/scenarios {
-  DiskFault, Peers, Reply, set_peer, anonymous, checkpoint, set_disk_fault, wait,
-}
+import server/scenarios { Peers, Reply, anonymous, checkpoint, set_disk_fault, set_peer, wait }
 import ./darkroom {
-  FakeRelay, add_plan, post_run, record_of, start_print, statuses, wait_into_step, with_exact_times,
+  Disk, FakeRelay, add_plan, post_run, record_of, set_disk, start_print, start_run, statuses,
+  wait_into_step, with_exact_times,
 }
 
 with scenarios, Peers = FakeRelay {}
 
-// Starts two steps of 4000 ms, with a pause of 2000 ms.
-fn start_long_print() -> Text {
-  plan_id = add_plan("/prints", `{"base_ms":4000,"offsets":[{"region":"sky","stops":"0"}]}`)
-  body = json.object().put("plan", plan_id).put("pause_ms", 2000).finish()
-  anonymous().post("/runs", body).text_at("id")
+// Plans two steps of 4000 ms.
+fn add_long_print() -> Text {
+  add_plan("/prints", `{"base_ms":4000,"offsets":[{"region":"sky","stops":"0"}]}`)
 }
 
 // An empty `key` sends no idempotency key.
@@ -27,7 +24,7 @@ const first_key = "the-first-stop-of-the-day"
 test "a stop puts the lamp out on a disk that takes no writes, and is recorded once it does" {
   with_exact_times(() => {
     since = checkpoint()
-    id = start_long_print()
+    id = start_run(add_long_print(), pause_ms: 2000)
     wait_into_step(0, 500ms)
     set_disk_fault(each(:full, :error))
     wait_into_step(0, 1s)
@@ -50,7 +47,7 @@ test "a stop puts the lamp out on a disk that takes no writes, and is recorded o
 test "a stop doesn't wait for a slow disk to put the lamp out" {
   with_exact_times(() => {
     set_disk_fault(:slow(1500ms))
-    id = start_long_print()
+    id = start_run(add_long_print(), pause_ms: 2000)
     wait_into_step(0, 1s)
     expect stop(id).status() == 202
     wait(20s)
@@ -113,20 +110,8 @@ test "stops of several runs at once end just the one that's under way" {
   })
 }
 
-type Disk = sound | full | failing | slow(SaveMs)
 type SaveMs = Int where 1 <= it <= 7000  // The timer gives a save 5 s.
 type RunMs = Int where 0 <= it <= 9000   // On a sound disk, the print takes 7.52 s.
-
-fn set_disk(disk: Disk) {
-  fault: DiskFault = match disk {
-    :sound => :ok
-    :full => :full
-    :failing => :error
-    :slow(ms) => :slow(Duration.from_ms(ms))
-  }
-
-  set_disk_fault(fault, optional: true)
-}
 
 // Stops a run, and returns how long each burn had lasted by then.
 fn stop_and_count_light(id: Str, key: Str) -> List<Int> {
@@ -139,6 +124,7 @@ fn stop_and_count_light(id: Str, key: Str) -> List<Int> {
 
 test "whatever the disk is doing, my paper gets no light after my stop, and the next run is whole" (
   disk: Disk,
+  save_ms: SaveMs,
   fault_ms: RunMs,
   other_save_ms: RunMs,
   stop_ms: RunMs,
@@ -155,7 +141,7 @@ test "whatever the disk is doing, my paper gets no light after my stop, and the 
       },
       () => {
         wait(Duration.from_ms(fault_ms))
-        set_disk(disk)
+        set_disk(disk, sync: Duration.from_ms(save_ms))
       },
       () => {
         wait(Duration.from_ms(other_save_ms))
@@ -173,7 +159,7 @@ test "whatever the disk is doing, my paper gets no light after my stop, and the 
       )
     }
 
-    set_disk(:sound)
+    set_disk_fault(:ok, optional: true)
     wait(50s)
     shown = json.parse(record_of(id).body)
     expect shown.at("steps").items().filter_map(step => step.at("burned_ms").opt_int()) == burns_ms
