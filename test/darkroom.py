@@ -92,6 +92,11 @@ def check_against_relay(step, index):
     assert abs(real_ms - step["burned_ms"]) <= step["margin_ms"] + 0.01, (real_ms, step)
 
 
+def logged_exposures(run):
+    lines = [json.loads(line) for line in open("log")]
+    return [line for line in lines if line["msg"] == "exposure" and line["run"] == run["id"]]
+
+
 def run_to_the_end(plan, pause_ms, meanwhile=lambda: None):
     switches.clear()
     path = "/runs/" + call("/runs", {"plan": plan["id"], "pause_ms": pause_ms})["id"]
@@ -111,20 +116,25 @@ def test_a_whole_strip():
     run_to_the_end(plan, pause_ms=50)
 
 
+def count_plans():
+    """A page of large plans ends before its limit, so this follows `next` to the end."""
+    listed, cursor = 0, ""
+    while cursor is not None:
+        page = call("/plans?limit=200&from=" + cursor)
+        listed, cursor = listed + len(page["items"]), page.get("next")
+    return listed
+
+
 def test_the_largest_plans():
+    earlier = count_plans()
     strip = call("/strips", {"base_ms": 86_400_000, "first": "-99/12", "interval": "1/12", "patches": 100})
     assert strip["steps"][-1]["ms"] == 86_400_000, strip
     offsets = [{"region": f"{i:x<100}", "stops": "-27"} for i in range(200)]
     for _ in range(200):
         plan = call("/prints", {"base_ms": 86_400_000, "offsets": offsets})
     assert len(plan["steps"]) == 201
-
-    # A page of large plans ends before its limit, so this follows `next` to the end.
-    listed, cursor = 0, ""
-    while cursor is not None:
-        page = call("/plans?limit=200&from=" + cursor)
-        listed, cursor = listed + len(page["items"]), page.get("next")
-    assert listed == 202, listed
+    added = count_plans() - earlier
+    assert added == 1 + 200, added
 
 
 def test_the_longest_run():
@@ -147,8 +157,7 @@ def test_a_layered_print():
     for area, indexes in zip(run["areas"], [[0, 1], [0, 1, 2], [0]], strict=True):
         check_area_against_relay(area, indexes)
 
-    lines = [json.loads(line) for line in open("log")]
-    actions = [line["action"] for line in lines if line["msg"] == "exposure" and line["run"] == run["id"]]
+    actions = [line["action"] for line in logged_exposures(run)]
     assert actions == ["expose", "dodge", "burn"], actions
 
 
@@ -201,21 +210,23 @@ def test_signals_while_focusing():
     assert call("/focus") == {"on": False}
 
 
-def test_sigterm_during_an_exposure(hangs_up):
+def cut_a_step_short(send_signals, slow_command=None):
+    """Sends signals in a step, while the relay may be slow to switch on, or off. The shutdown has to be clean."""
     global service
     switches.clear()
+    has_command.clear()
+    if slow_command is not None:
+        delay_for[slow_command] = 0.6
     run = call("/runs", {"plan": call("/prints", {"base_ms": 600_000})["id"]})
+    wait_until(has_command.is_set)
+    send_signals()
+    exit_code = service.wait(20)
     wait_until(lambda: switches)
-    time.sleep(0.3)
-    service.terminate()
-    deadline = time.monotonic() + 20
-    while hangs_up and service.poll() is None and time.monotonic() < deadline:
-        service.send_signal(signal.SIGHUP)  # These keep coming up to its last instant.
-    assert service.wait(20) == 0, service.returncode
+    delay_for.update({True: 0, False: 0})
     assert not switches[-1][0], "the lamp was left on"
+    assert exit_code == 0, exit_code
 
-    lines = [json.loads(line) for line in open("log")]
-    [logged] = [line for line in lines if line["msg"] == "exposure" and line["run"] == run["id"]]
+    [logged] = logged_exposures(run)
     assert logged["status"] == "cut_short" and logged["planned_ms"] == 600_000, logged
     check_against_relay(logged, 0)
 
@@ -225,29 +236,16 @@ def test_sigterm_during_an_exposure(hangs_up):
     assert saved["steps"][0]["burned_ms"] == logged["burned_ms"], saved
 
 
-def cut_a_step_short(slow_command, send_signals):
-    """Sends signals while the relay is slow to switch on, or off. It has to be a clean shutdown."""
-    global service
-    switches.clear()
-    has_command.clear()
-    delay_for[slow_command] = 0.6
-    run = call("/runs", {"plan": call("/prints", {"base_ms": 600_000})["id"]})
-    wait_until(has_command.is_set)
-    send_signals()
-    exit_code = service.wait(20)
-    wait_until(lambda: switches)
-    delay_for[slow_command] = 0
-    assert not switches[-1][0], "the lamp was left on"
-    assert exit_code == 0, exit_code
+def test_sigterm_during_an_exposure(hangs_up):
+    def terminate():
+        wait_until(lambda: switches)
+        time.sleep(0.3)
+        service.terminate()
+        deadline = time.monotonic() + 20
+        while hangs_up and service.poll() is None and time.monotonic() < deadline:
+            service.send_signal(signal.SIGHUP)  # These keep coming up to its last instant.
 
-    lines = [json.loads(line) for line in open("log")]
-    [logged] = [line for line in lines if line["msg"] == "exposure" and line["run"] == run["id"]]
-    check_against_relay(logged, 0)
-
-    service = start_service()
-    saved = call("/runs/" + run["id"])
-    assert saved["status"] == "terminated", saved
-    assert saved["steps"][0]["burned_ms"] == logged["burned_ms"], saved
+    cut_a_step_short(terminate)
 
 
 def test_a_second_ctrl_c():
@@ -256,7 +254,7 @@ def test_a_second_ctrl_c():
         time.sleep(0.3)
         service.send_signal(signal.SIGINT)
 
-    cut_a_step_short(slow_command=True, send_signals=press_it_twice)
+    cut_a_step_short(press_it_twice, slow_command=True)
 
 
 def test_ctrl_z_and_other_signals_during_a_run():
@@ -295,7 +293,7 @@ def test_sigterm_after_ctrl_z():
         time.sleep(0.3)
         service.terminate()
 
-    cut_a_step_short(slow_command=False, send_signals=send_both)
+    cut_a_step_short(send_both, slow_command=False)
 
 
 def test_signals_all_through_a_shutdown(first, slow_command):
@@ -306,7 +304,7 @@ def test_signals_all_through_a_shutdown(first, slow_command):
         service.send_signal(first)
         wait_until(lambda: service.send_signal(next(later)) or service.poll() is not None, interval=0)
 
-    cut_a_step_short(slow_command, send_until_it_exits)
+    cut_a_step_short(send_until_it_exits, slow_command)
 
 
 def test_losing_the_log(open_ends):
