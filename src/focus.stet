@@ -7,7 +7,7 @@ import server/saved_state
 import ./focus_switch { FocusLight, FocusSwitch, Wish, outcome_of, shutting_down }
 import ./lamp
 import ./recovery
-import ./relay { Relay }
+import ./relay { Answer, Relay }
 import ./state { save_progress }
 import ./upkeep
 
@@ -90,13 +90,13 @@ fn refusal_after_save(light_by: MonotonicTime) -> error.Error? {
   if lamp.now() < light_by { none } else { error.new(503, "the focus light was saved too late") }
 }
 
-// Sends "off" though the focus light is out, since someone may have lit the lamp by hand. Returns
-// false if that leaves the lamp in doubt, as it may yet arrive and cut a step short.
-pub fn switch_off_again(enlarger: Relay, ticket: Ticket) -> Bool {
+// Sends "off" though the focus light is out, since someone may have lit the lamp by hand. If it's
+// `unconfirmed`, the caller has to recover, as it may yet arrive and cut a step short.
+pub fn switch_off_again(enlarger: Relay, ticket: Ticket) -> Answer {
   answer = enlarger.turn_off()
   if answer is :unconfirmed { _ = recovery.try_to_save_doubt(true) }
   FocusSwitch.reply(ticket, outcome_of(answer))
-  answer is not :unconfirmed
+  answer
 }
 
 // Returns the ticket of a request for "off", or none once the latest time is up or this task is

@@ -92,7 +92,7 @@ fn serve() -> u8 {
 
   with saved_state.Store = take opened {
     // The timer recovers in full, but it never starts if the server can't listen.
-    if recovery.is_needed() { _ = enlarger.turn_off() }
+    if not database.state().is_at_rest() { _ = enlarger.turn_off() }
 
     // The mark comes before any "off" that the data doesn't account for.
     follows_crash = crash_mark.is_there()
@@ -118,7 +118,7 @@ fn serve() -> u8 {
       }
     }
 
-    is_clean = not recovery.is_needed() and not crash_mark.is_there()
+    is_clean = database.state().is_at_rest() and not crash_mark.is_there()
 
     // Their two syncs overlap, so a slow disk only delays the exit by one.
     _ = tasks.all(() => database.close(), crash_mark.sync)

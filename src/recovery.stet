@@ -8,11 +8,6 @@ import ./relay { Relay, max_command_delay }
 import ./shutdown { Shutdown }
 import ./state { database, save_progress }
 
-pub fn is_needed() -> Bool {
-  saved = database.state()
-  saved.is_lamp_in_doubt or saved.is_focusing or saved.current_run() is not none
-}
-
 pub type Opening {
   is_clean: Bool,       // Whether the data needed no recovery before the first request.
   follows_crash: Bool,  // Whether the last start had no clean exit, until this one has recovered.
@@ -21,7 +16,7 @@ pub type Opening {
 pub shared port Startup = Opening { take_clean_start, may_get_old_command, note_recovered }
 
 pub fn opening(follows_crash: Bool) -> Opening {
-  Opening { is_clean: not is_needed(), follows_crash }
+  Opening { is_clean: database.state().is_at_rest(), follows_crash }
 }
 
 // Whether an earlier start's command may yet reach the relay, whatever the data says.
@@ -34,20 +29,29 @@ fn Opening.take_clean_start(edit self) -> Bool { replace(edit @is_clean, false) 
 
 // Whether the timer, as it starts, has to recover first. Requests are served a little before that,
 // so after a clean start, a run that's already there is a new one.
-pub fn is_needed_at_start() -> Bool { not Startup.take_clean_start() and is_needed() }
+pub fn is_due_at_start() -> Bool {
+  not Startup.take_clean_start() and not database.state().is_at_rest()
+}
+
+// Whether the timer's next turn has to be a recovery.
+pub fn is_due() -> Bool {
+  database.state().needs_recovery() or Startup.may_get_old_command()
+}
+
+pub type Outcome = safe | cut_short
 
 // Sends "off" every second, until the relay has confirmed one that no stray command can follow. No
 // run can start meanwhile, since a late "on" would fog its paper and a late "off" would cut a step
-// short unnoticed. Returns false if this task is canceled first.
+// short unnoticed. It's cut short if this task is canceled first.
 //
 // `unsaved` is the exposure of the step that was under way, if saving it failed.
-pub fn make_lamp_safe(enlarger: Relay, unsaved: Exposure? = none) -> Bool {
+pub fn make_lamp_safe(enlarger: Relay, unsaved: Exposure? = none) -> Outcome {
   // The doubt only ends on an "off" that the relay confirmed.
   claim before try_to_save_doubt(is_in_doubt, _) {
     is_in_doubt or last Relay.turn_off(_, _) returned :confirmed
   }
 
-  claim if result { last try_to_save_doubt(false, _) returned true }
+  claim if result is :safe { last try_to_save_doubt(false, _) returned true }
   claim before Startup.note_recovered() { last try_to_save_doubt(false, _) returned true }
 
   logging.warn("the lamp may be on, so it's being switched off")
@@ -69,13 +73,13 @@ pub fn make_lamp_safe(enlarger: Relay, unsaved: Exposure? = none) -> Bool {
     if try_to_save_doubt(not is_safe, unsaved) and is_safe {
       Startup.note_recovered()
       logging.info("the lamp is off, and runs can start again")
-      return true
+      return :safe
     }
 
     asker = focus_switch.wait_for_off(1s)
   }
 
-  false
+  :cut_short
 }
 
 // Saves whether the lamp is in doubt, and ends any run or focusing that was left under way. Returns

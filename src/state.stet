@@ -37,6 +37,13 @@ RunIndexes is store.Indexes<Text, Run> {
 // Returns the run that's under way, with its id.
 pub fn State.current_run(self) -> (Text, Run)? { @runs.find(it => it.on_enlarger, only_enlarger) }
 
+// Whether the data calls for a recovery, if the timer finds it so between two turns. The focus
+// light is out by then, so it's only saved as on if a save failed or the service crashed.
+pub fn State.needs_recovery(self) -> Bool { @is_lamp_in_doubt or @is_focusing }
+
+// Whether the data says that the lamp is dark, and leaves the timer nothing to do.
+pub fn State.is_at_rest(self) -> Bool { not @needs_recovery() and @current_run() is none }
+
 // Returns why neither a run nor the focus light can start now, or none if they can.
 pub fn State.refusal_to_start(self) -> error.Error? {
   if @current_run() is not none {

@@ -8,7 +8,7 @@ import ./crash_mark
 import ./focus
 import ./focus_switch { FocusSwitch, Wish }
 import ./lamp { Exposure }
-import ./recovery { Startup }
+import ./recovery
 import ./relay { Relay }
 import ./runner { UnsavedExposure, log_failed_save }
 import ./shutdown { Shutdown }
@@ -26,22 +26,22 @@ pub fn drive(enlarger: Relay) {
     Relay.turn_off called or Shutdown.has_insisted returned true
   }
 
-  has_ended_its_runs = http.finish_before_shutdown(() => {
-    has_ended = work_until_signal(enlarger)
-    is_quiet = switch_off_for_exit(enlarger)
-    if has_ended and is_quiet and shutdown.has_begun() { crash_mark.remove() }
-    has_ended
+  finish = http.finish_before_shutdown(() => {
+    left = work_until_signal(enlarger)
+    last_off = switch_off_for_exit(enlarger)
+    if left is :runs_ended and last_off is :settled and shutdown.has_begun() { crash_mark.remove() }
+    left
   })
 
-  if has_ended_its_runs { end_late_run() }
+  if finish is :runs_ended { end_late_run() }
 }
 
-fn work_until_signal(enlarger: Relay) -> Bool {
+fn work_until_signal(enlarger: Relay) -> Finish {
   tasks.cancel_when(
     () => {
-      has_ended = tasks.cancel_when(() => carry_out_runs(enlarger), shutdown.wait_for_signal)
+      finish = tasks.cancel_when(() => work(enlarger), shutdown.wait_for_signal)
       if http.is_stopping() { FocusSwitch.close() }
-      has_ended
+      finish
     },
     () => shutdown.guard_lamp(enlarger),
   )
@@ -54,27 +54,37 @@ fn end_late_run() {
   runner.end_unstarted_run()
 }
 
+// An "off" is settled if the relay confirmed it or never got it, so that it can't arrive later.
+type LastOff = settled | in_doubt
+
 // This is sent even between runs, since someone may have lit the lamp by hand to focus. But
-// a shutdown that has had to insist on "off" may have no time for another. Returns false if it
-// leaves the lamp in doubt.
-fn switch_off_for_exit(enlarger: Relay) -> Bool {
-  if not Shutdown.has_insisted() and enlarger.turn_off() is not :unconfirmed { return true }
+// a shutdown that has had to insist on "off" may have no time for another.
+fn switch_off_for_exit(enlarger: Relay) -> LastOff {
+  if not Shutdown.has_insisted() and enlarger.turn_off() is not :unconfirmed { return :settled }
   _ = recovery.try_to_save_doubt(true)
-  false
+  :in_doubt
 }
 
-// Goes on until this task is canceled. Returns false if that cuts a recovery short, so that the
-// lamp is in doubt, and a run that had begun may still be unended.
-fn carry_out_runs(enlarger: Relay) -> Bool {
+// What the timer leaves behind when it's canceled.
+type Finish =
+  // It has ended each run that it began. It may have cut short a recovery that it took as a turn,
+  // and then only the data shows the doubt, if that was saved (README.md, "Other starts").
+  | runs_ended
+  // It cut short the recovery from its start or from a failed save, which may have had a run to
+  // end.
+  | run_may_be_unended
+
+// Takes turns until this task is canceled, and recovers from whatever broke off an earlier one.
+fn work(enlarger: Relay) -> Finish {
   // A run that a crash left is never resumed, since its paper may be gone.
-  if recovery.is_needed_at_start() {
+  if recovery.is_due_at_start() {
     Shutdown.note_left_burning(may_be_lit_late: true)
     upkeep.pause()
-    if not recovery.make_lamp_safe(enlarger) { return false }
+    if recovery.make_lamp_safe(enlarger) is :cut_short { return :run_may_be_unended }
   }
 
   loop {
-    goes_on = take_next_turn(enlarger) catch e {
+    take_turns(enlarger) catch e {
       var unsaved: Exposure? = none
       match e {
         error.Error(why) => log_failed_save(why)
@@ -84,47 +94,39 @@ fn carry_out_runs(enlarger: Relay) -> Bool {
         }
       }
 
-      if recovery.make_lamp_safe(enlarger, unsaved) { continue }
-      return false
+      if recovery.make_lamp_safe(enlarger, unsaved) is :safe { continue }
+      return :run_may_be_unended
     }
 
-    if not goes_on { return true }
+    return :runs_ended
   }
 }
 
-// Returns false if this task was canceled, and has nothing left to do.
-fn take_next_turn(enlarger: Relay) -> Bool {
-  // Between turns the focus light is out, so it's only saved as on if a save failed.
-  if database.state().is_lamp_in_doubt
-      or database.state().is_focusing
-      or Startup.may_get_old_command() {
-    return recovery.make_lamp_safe(enlarger)
-  }
-
-  if database.state().current_run() is not none {
-    runner.carry_out_run(enlarger)
-    return true
-  }
-
-  if tasks.is_canceled() { return false }
-  upkeep.resume()
-  (ticket, wish) = wait_for_work() else return true
-  match wish {
-    :on(time, _, light_by) => {
-      focus.light(enlarger, ticket, time, light_by)
-      true
+// Returns once this task is canceled, and fails if a run can't be saved.
+fn take_turns(enlarger: Relay) {
+  loop {
+    if recovery.is_due() {
+      if recovery.make_lamp_safe(enlarger) is :cut_short { return }
+    } else if database.state().current_run() is not none {
+      runner.carry_out_run(enlarger)
+    } else {
+      if tasks.is_canceled() { return }
+      upkeep.resume()
+      (ticket, wish) = wait_for_work() else continue
+      match wish {
+        :on(time, _, light_by) => focus.light(enlarger, ticket, time, light_by)
+        :off => if focus.switch_off_again(enlarger, ticket) is :unconfirmed {
+          if recovery.make_lamp_safe(enlarger) is :cut_short { return }
+        }
+      }
     }
-    :off => focus.switch_off_again(enlarger, ticket) or recovery.make_lamp_safe(enlarger)
   }
 }
 
 // Returns a request for the focus light. Returns none if the saved state may have work for the
 // timer first, or if this task is canceled.
 fn wait_for_work() -> (Ticket, Wish)? {
-  watch = database.watch(state => {
-    state.current_run() is not none or state.is_lamp_in_doubt or state.is_focusing
-  })
-
+  watch = database.watch(state => not state.is_at_rest())
   tasks.cancel_when(
     () => mailbox.receive(FocusSwitch),
     () => { _ = watch.key.wait_until(() => watch.is_due()) },
