@@ -6,6 +6,8 @@ import io
 import logging
 import ./state { database }
 
+// The store has no call that returns DATA, but its upload folder is that same folder. Asking it,
+// and not reading the setting again, keeps the mark beside the data that was really opened.
 fn path() -> Path { "{database.upload_folder().path}/running" }
 
 // A mark that can't be looked for has to be taken to be there.

@@ -2,10 +2,9 @@
 // NOTES.md has the rules that must always hold.
 
 import client
-import error
 import io
 import logging
-import net { Net }
+import net
 import settings
 import sockets { Signals }
 import system
@@ -14,20 +13,16 @@ import server/auth
 import server/http
 import server/mailbox
 import server/saved_state
-import ./crash_mark
 import ./focus_routes
 import ./focus_switch { FocusLight, FocusSwitch }
+import ./lifecycle { LastExit }
 import ./plan_routes
 import ./recovery
 import ./relay { Relay }
 import ./run_routes
 import ./shutdown { Shutdown }
-import ./state { database }
 import ./stop_button { StopButton }
-import ./timer
 import ./upkeep
-
-const data_in_use = 3  // The server library's exit code for that.
 
 fn add_routes(edit router: http.Router<()>, enlarger: Relay) {
   plan_routes.add_routes(edit router)
@@ -36,7 +31,7 @@ fn add_routes(edit router: http.Router<()>, enlarger: Relay) {
   router.health("/healthz", () => true)
   router.on_ready(port => say_ready(port))
   router.background(upkeep.run)
-  router.background(() => timer.drive(enlarger))
+  router.background(() => lifecycle.run_timer(enlarger))
 }
 
 // The server would print this line itself, but if the terminal had already gone, the lost output
@@ -71,59 +66,47 @@ fn catch_shutdown() {
   _ = tasks.sleep(forever)
 }
 
-fn is_taken(host: net.Host, port: net.Port) -> Bool { Net.listen(host, port) is :failed(:in_use) }
+data Settings { host: net.Host, port: net.Port, enlarger: Relay }
+
+const http_config = http.Config { max_body: 65_536 }
+
+fn read_settings() -> Settings {
+  host = settings.host("HOST") else "127.0.0.1"
+  port = settings.port("PORT") else 8080
+  enlarger = relay.from_settings()
+  http_config.validate(host)
+  Settings { host, port, enlarger }
+}
 
 // Serves until the termination signal, and returns the exit code.
 fn serve() -> u8 {
   system.private_file_modes()  // so that this machine's other users can't read what it saves
-  host = settings.host("HOST") else "127.0.0.1"
-  port = settings.port("PORT") else 8080
-  enlarger = relay.from_settings()
-  http_config = http.Config { max_body: 65_536 }
 
   // Check the settings first, since opening the data may upgrade it, and that can't be undone.
-  http_config.validate(host)
-  opened = database.open() catch error.Error(e) {
-    // A crash may have left the lamp on, and only the data could say. But if another copy of the
-    // service has the data, or may have the port, the lamp is that copy's to switch.
-    if e.exit_code() != data_in_use and not is_taken(host, port) { _ = enlarger.turn_off() }
-    fail e
+  given = read_settings()
+  with saved_state.Store = lifecycle.open_data(given.enlarger, given.host, given.port) {
+    last_exit = lifecycle.begin(given.enlarger)
+    listen(given, last_exit) catch e {
+      lifecycle.undo_begin(last_exit)
+      fail e
+    }
+
+    lifecycle.close_data()
   }
+}
 
-  with saved_state.Store = take opened {
-    // The timer recovers in full, but it never starts if the server can't listen.
-    if not database.state().is_at_rest() { _ = enlarger.turn_off() }
-
-    // The mark comes before any "off" that the data doesn't account for.
-    follows_crash = crash_mark.is_there()
-    if not follows_crash {
-      crash_mark.add()
-      tasks.cancel_when(crash_mark.sync, shutdown.wait_for_signal)
-    }
-
-    with recovery.Startup = recovery.opening(follows_crash),
-        StopButton = stop_button.new(),
-        FocusSwitch = mailbox.new(),
-        FocusLight = focus_switch.indicator() {
-      http.serve(
-        host,
-        port,
-        http_config,
-        auth.no_sign_in,
-        http.coded_errors,
-        router => add_routes(edit router, enlarger),
-      ) catch e {
-        if not follows_crash { crash_mark.remove() }  // It never listened.
-        fail e
-      }
-    }
-
-    is_clean = database.state().is_at_rest() and not crash_mark.is_there()
-
-    // Their two syncs overlap, so a slow disk only delays the exit by one.
-    _ = tasks.all(() => database.close(), crash_mark.sync)
-    if is_clean { return 0 }
-    logging.error("the lamp isn't known to be off")
-    1
+fn listen(given: Settings, last_exit: LastExit) {
+  with recovery.Startup = recovery.opening(follows_crash: last_exit is :crash),
+      StopButton = stop_button.new(),
+      FocusSwitch = mailbox.new(),
+      FocusLight = focus_switch.indicator() {
+    http.serve(
+      given.host,
+      given.port,
+      http_config,
+      auth.no_sign_in,
+      http.coded_errors,
+      router => add_routes(edit router, given.enlarger),
+    )
   }
 }

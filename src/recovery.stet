@@ -9,14 +9,14 @@ import ./shutdown { Shutdown }
 import ./state { database, save_progress }
 
 pub type Opening {
-  is_clean: Bool,       // Whether the data needed no recovery before the first request.
+  was_at_rest: Bool,    // Whether the data was at rest before the first request.
   follows_crash: Bool,  // Whether the last start had no clean exit, until this one has recovered.
 }
 
-pub shared port Startup = Opening { take_clean_start, may_get_old_command, note_recovered }
+pub shared port Startup = Opening { take_was_at_rest, may_get_old_command, note_recovered }
 
 pub fn opening(follows_crash: Bool) -> Opening {
-  Opening { is_clean: database.state().is_at_rest(), follows_crash }
+  Opening { was_at_rest: database.state().is_at_rest(), follows_crash }
 }
 
 // Whether an earlier start's command may yet reach the relay, whatever the data says.
@@ -25,12 +25,12 @@ pub fn Opening.may_get_old_command(self) -> Bool { @follows_crash }
 fn Opening.note_recovered(edit self) { @follows_crash = false }
 
 // This is only true once, since the timer also starts again after a panic, perhaps in mid-run.
-fn Opening.take_clean_start(edit self) -> Bool { replace(edit @is_clean, false) }
+fn Opening.take_was_at_rest(edit self) -> Bool { replace(edit @was_at_rest, false) }
 
 // Whether the timer, as it starts, has to recover first. Requests are served a little before that,
-// so after a clean start, a run that's already there is a new one.
+// so if the data was at rest, a run that's already there is a new one.
 pub fn is_due_at_start() -> Bool {
-  not Startup.take_clean_start() and not database.state().is_at_rest()
+  not Startup.take_was_at_rest() and not database.state().is_at_rest()
 }
 
 // Whether the timer's next turn has to be a recovery.

@@ -18,7 +18,7 @@ pub type Progress {
   // The latest that the lamp may come on, if it may be burning with nothing left to time it.
   lit_by: MonotonicTime? = none,
 
-  is_off_sent: Bool = false,
+  has_insisted: Bool = false,
 }
 
 pub shared port Shutdown = Progress {
@@ -53,10 +53,10 @@ pub fn Progress.note_off(edit self, sent: MonotonicTime) {
 
 fn Progress.may_be_left_burning(self) -> Bool { @lit_by is not none }
 
-fn Progress.note_insisted(edit self) { @is_off_sent = true }
+fn Progress.note_insisted(edit self) { @has_insisted = true }
 
 // Whether `insist_on_off` has sent anything.
-pub fn Progress.has_insisted(self) -> Bool { @is_off_sent }
+pub fn Progress.has_insisted(self) -> Bool { @has_insisted }
 
 pub fn has_begun() -> Bool { Shutdown.began_at() is not none }
 

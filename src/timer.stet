@@ -1,10 +1,8 @@
-// The one task that drives the enlarger. It carries out each run that the routes have saved, and
-// switches the focus light between them.
+// The one task that drives the enlarger. It gives the lamp to a recovery, a run or the focus light,
+// one turn at a time. lifecycle.stet starts and ends it.
 import error
 import tasks
-import server/http
 import server/mailbox { Ticket }
-import ./crash_mark
 import ./focus
 import ./focus_switch { FocusSwitch, Wish }
 import ./lamp { Exposure }
@@ -15,58 +13,8 @@ import ./shutdown { Shutdown }
 import ./state { database }
 import ./upkeep
 
-// The server only cancels background work once its requests have drained, which can take seconds.
-// The lamp can't wait for that, so this listens for the signal itself.
-pub fn drive(enlarger: Relay) {
-  claim never uses lamp.expose except [runner.expose_steps]
-  claim never uses Relay.turn_on except [lamp.expose, focus.light]
-
-  // Once no more runs can start, "off" is sent, unless the shutdown has had to insist on it.
-  claim after work_until_signal(_) returned _ {
-    Relay.turn_off called or Shutdown.has_insisted returned true
-  }
-
-  finish = http.finish_before_shutdown(() => {
-    left = work_until_signal(enlarger)
-    last_off = switch_off_for_exit(enlarger)
-    if left is :runs_ended and last_off is :settled and shutdown.has_begun() { crash_mark.remove() }
-    left
-  })
-
-  if finish is :runs_ended { end_late_run() }
-}
-
-fn work_until_signal(enlarger: Relay) -> Finish {
-  tasks.cancel_when(
-    () => {
-      finish = tasks.cancel_when(() => work(enlarger), shutdown.wait_for_signal)
-      if http.is_stopping() { FocusSwitch.close() }
-      finish
-    },
-    () => shutdown.guard_lamp(enlarger),
-  )
-}
-
-// A request that was under way at the signal may yet save a run, which would look like a crashed
-// one if it were left.
-fn end_late_run() {
-  _ = tasks.sleep(forever)  // The server cancels this once its requests have drained.
-  runner.end_unstarted_run()
-}
-
-// An "off" is settled if the relay confirmed it or never got it, so that it can't arrive later.
-type LastOff = settled | in_doubt
-
-// This is sent even between runs, since someone may have lit the lamp by hand to focus. But
-// a shutdown that has had to insist on "off" may have no time for another.
-fn switch_off_for_exit(enlarger: Relay) -> LastOff {
-  if not Shutdown.has_insisted() and enlarger.turn_off() is not :unconfirmed { return :settled }
-  _ = recovery.try_to_save_doubt(true)
-  :in_doubt
-}
-
 // What the timer leaves behind when it's canceled.
-type Finish =
+pub type Finish =
   // It has ended each run that it began. It may have cut short a recovery that it took as a turn,
   // and then only the data shows the doubt, if that was saved (README.md, "Other starts").
   | runs_ended
@@ -75,7 +23,7 @@ type Finish =
   | run_may_be_unended
 
 // Takes turns until this task is canceled, and recovers from whatever broke off an earlier one.
-fn work(enlarger: Relay) -> Finish {
+pub fn work(enlarger: Relay) -> Finish {
   // A run that a crash left is never resumed, since its paper may be gone.
   if recovery.is_due_at_start() {
     Shutdown.note_left_burning(may_be_lit_late: true)
