@@ -4,9 +4,10 @@ import logging
 import tasks
 import server/mailbox { Ticket }
 import server/saved_state
-import ./focus_switch { FocusLight, FocusSwitch, Wish, outcome_of, shutting_down }
+import ./focus_switch { FocusLight, FocusSwitch, Wish, outcome_of }
 import ./lamp
-import ./recovery
+import ./recovery { Startup }
+import ./refusals
 import ./relay { Answer, Relay }
 import ./state { save_progress }
 import ./upkeep
@@ -86,7 +87,7 @@ pub fn light(enlarger: Relay, ticket: Ticket, time: Duration, light_by: Monotoni
 
 // A shutdown can begin during a save, and the request's time can run out.
 fn refusal_after_save(light_by: MonotonicTime) -> error.Error? {
-  if tasks.is_canceled() { return shutting_down() }
+  if tasks.is_canceled() { return refusals.shutting_down() }
   if lamp.now() < light_by { none } else { error.new(503, "the focus light was saved too late") }
 }
 
@@ -139,11 +140,12 @@ fn next_request(deadline: MonotonicTime) -> (Ticket, Wish)? {
 
 // Returns the error to reply with, unless the lamp may be lit.
 fn save_begun() -> error.Error? {
+  may_get_old_command = Startup.may_get_old_command()
   save_progress(state => {
     claim identical(state.plans, old state.plans) and identical(state.runs, old state.runs)
     claim if result is none { state.is_focusing }
 
-    refusal = state.refusal_to_start()
+    refusal = state.refusal_to_start(may_get_old_command)
     if refusal is none { state.is_focusing = true }
     refusal
   }) catch why {

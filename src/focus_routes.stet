@@ -4,7 +4,8 @@ import tasks
 import server/http { Anyone, NoLimit, Response }
 import server/mailbox
 import server/verbs { Verbs }
-import ./focus_switch { FocusLight, FocusSwitch, Wish, shutting_down }
+import ./focus_switch { FocusLight, FocusSwitch, Wish }
+import ./refusals
 import ./relay
 import ./state { database }
 
@@ -48,7 +49,7 @@ fn ask_timer(wish: Wish) -> Response {
   // A refusal changes nothing, and a wish is safe to repeat. Without `is_read_only`, the server
   // would tell the client that one was partly done. The timer closes the switch at shutdown.
   outcome = mailbox.call(FocusSwitch, wish, is_read_only: true) catch why {
-    fail if http.is_stopping() { shutting_down() } else { why }
+    fail if http.is_stopping() { refusals.shutting_down() } else { why }
   }
 
   match outcome {

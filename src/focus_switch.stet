@@ -3,8 +3,8 @@
 import error
 import tasks
 import server/mailbox { Ticket }
+import ./refusals
 import ./relay { Answer }
-import ./state
 
 // From `light_by` on, the asker may have been refused, so it's too late to send "on".
 pub type Wish = on(time: Duration, asked_at: MonotonicTime, light_by: MonotonicTime) | off
@@ -24,8 +24,6 @@ pub fn Indicator.is_on(self) -> Bool { @is_lit }
 
 pub fn Indicator.set(edit self, is_lit: Bool) { @is_lit = is_lit }
 
-pub fn shutting_down() -> error.Error { error.new(503, code: "shutting_down") }
-
 pub fn outcome_of(answer: Answer) -> Outcome {
   if answer is :confirmed { :done } else { :relay_failed }
 }
@@ -34,7 +32,7 @@ pub fn outcome_of(answer: Answer) -> Outcome {
 pub fn answer_during_run() {
   while mailbox.receive(FocusSwitch) is some((ticket, wish)) {
     FocusSwitch.reply(ticket, match wish {
-      :on(_, _, _) => :refused(error.conflict("A run is under way.", code: "busy"))
+      :on(_, _, _) => :refused(refusals.busy_with_a_run())
       :off => :done
     })
   }
@@ -45,7 +43,7 @@ pub fn wait_for_off(time: Duration) -> Ticket? {
   tasks.limit_waits(time, () => {
     while mailbox.receive(FocusSwitch) is some((ticket, wish)) {
       if wish is :off { return ticket }
-      FocusSwitch.reply(ticket, :refused(state.lamp_in_doubt()))
+      FocusSwitch.reply(ticket, :refused(refusals.lamp_in_doubt()))
     }
 
     none

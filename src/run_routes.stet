@@ -9,9 +9,10 @@ import ./light { Light }
 import ./paging { Page, Wanted }
 import ./plan { Area, Plan, Step }
 import ./recovery { Startup }
+import ./refusals
 import ./relay
 import ./run { PauseMs, Run, Status, is_mistimed }
-import ./state { database, lamp_in_doubt }
+import ./state { database }
 import ./stop_button { StopButton }
 import ./stops { Stops }
 
@@ -162,12 +163,11 @@ fn mark_if(is_marked: Bool) -> Bool? {
 data NewRun is Json { plan: Text, pause_ms: PauseMs = 5000 }
 
 fn start(_: Anyone<NoLimit>, request: Request, new: NewRun) -> Response {
-  if http.is_stopping() { fail error.new(503, code: "shutting_down") }
-  is_in_doubt = Startup.may_get_old_command()
+  if http.is_stopping() { fail refusals.shutting_down() }
+  may_get_old_command = Startup.may_get_old_command()
   database.write(request, rules.no_caller(), (state, tx) => {
     Plan { areas, layers, .. } = error.found(state.plans.get(new.plan))
-    if state.refusal_to_start() is some(refusal) { fail refusal }
-    if is_in_doubt { fail lamp_in_doubt() }
+    if state.refusal_to_start(may_get_old_command) is some(refusal) { fail refusal }
     id = tx.new_id()
     started = Run { plan_id: new.plan, started_at: tx.now, pause_ms: new.pause_ms, areas, layers }
     state.runs.insert(id, started)

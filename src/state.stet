@@ -6,6 +6,7 @@ import server/saved_state { Tx }
 import server/store
 import ./plan { Plan }
 import ./plan_rules
+import ./refusals
 import ./run { Run }
 
 pub type State {
@@ -44,21 +45,12 @@ pub fn State.needs_recovery(self) -> Bool { @is_lamp_in_doubt or @is_focusing }
 // Whether the data says that the lamp is dark, and leaves the timer nothing to do.
 pub fn State.is_at_rest(self) -> Bool { not @needs_recovery() and @current_run() is none }
 
-// Returns why neither a run nor the focus light can start now, or none if they can.
-pub fn State.refusal_to_start(self) -> error.Error? {
-  if @current_run() is not none {
-    return error.conflict("Another run is under way.", code: "busy")
-  }
-
-  if @is_focusing {
-    return error.conflict("The focus light is on.", code: "busy")
-  }
-
-  if @is_lamp_in_doubt { lamp_in_doubt() } else { none }
-}
-
-pub fn lamp_in_doubt() -> error.Error {
-  error.conflict("The relay has yet to confirm that the lamp is off.", code: "lamp_in_doubt")
+// Returns why neither a run nor the focus light can start now, or none if they can. Just after
+// a crash, the data doesn't show the doubt yet, so the caller passes on what the start knows.
+pub fn State.refusal_to_start(self, may_get_old_command: Bool) -> error.Error? {
+  if @current_run() is not none { return refusals.busy_with_another_run() }
+  if @is_focusing { return refusals.busy_focusing() }
+  if @is_lamp_in_doubt or may_get_old_command { refusals.lamp_in_doubt() } else { none }
 }
 
 // Edits a run that's under way.
