@@ -1,5 +1,6 @@
 // The routes that start runs and show their records. timer.stet carries them out.
 import error
+import format { Flat }
 import json { Json }
 import server/http { Accepted, Anyone, NoLimit, Reply, Request, Response }
 import server/rules
@@ -35,27 +36,20 @@ data RunView is Json {
   steps: List<StepView>,
 }
 
-// An area of a layered run has either `burned_ms` and `margin_ms`, or `at_least_ms`.
-data AreaView is Json {
-  name: Text,
-  stops: Stops,
-  ms: Int,
-  burned_ms: Int? = none,
-  margin_ms: Int? = none,
-  at_least_ms: Int? = none,
-}
+// Light has either `burned_ms` and `margin_ms`, or `at_least_ms`. A step that hasn't ended has
+// neither.
+data LightView is Json { burned_ms: Int? = none, margin_ms: Int? = none, at_least_ms: Int? = none }
 
-// A step that has ended has either `burned_ms` and `margin_ms`, or `at_least_ms`. Here and in
-// a run, `mistimed` is either true or left out, and so is a run's `layered`.
+data AreaView is Json { name: Text, stops: Stops, ms: Int, light: Flat<LightView> }
+
+// Here and in a run, `mistimed` is either true or left out, and so is a run's `layered`.
 data StepView is Json {
   action: Text?,
   name: Text,
   stops: Stops?,
   ms: Int,
   status: Text,
-  burned_ms: Int? = none,
-  margin_ms: Int? = none,
-  at_least_ms: Int? = none,
+  light: Flat<LightView>,
   mistimed: Bool? = none,
 }
 
@@ -85,8 +79,9 @@ fn view(id: Str, shown: Run) -> RunView {
   RunView { ..plain, layered: true, areas }
 }
 
-// Whether a view's three fields show this light, or are all left out if there's none.
-spec fn shows(given: Light?, burned_ms: Int?, margin_ms: Int?, at_least_ms: Int?) -> Bool {
+// Whether the three fields show this light, or are all left out if there's none.
+spec fn shows(given: Light?, shown: Flat<LightView>) -> Bool {
+  LightView { burned_ms, margin_ms, at_least_ms } = shown.value
   match given {
     some(:measured(found)) =>
       burned_ms == found.burned_ms and margin_ms == found.margin_ms and at_least_ms is none
@@ -95,65 +90,63 @@ spec fn shows(given: Light?, burned_ms: Int?, margin_ms: Int?, at_least_ms: Int?
   }
 }
 
+fn light_view(given: Light?) -> Flat<LightView> {
+  Flat(match given {
+    some(:measured(found)) => LightView { burned_ms: found.burned_ms, margin_ms: found.margin_ms }
+    some(:at_least(ms)) => LightView { at_least_ms: ms }
+    none => LightView {}
+  })
+}
+
 fn area_view(area: Area, so_far: Light) -> AreaView {
   claim result.name == area.name and result.ms == area.ms
-  claim shows(so_far, result.burned_ms, result.margin_ms, result.at_least_ms)
+  claim shows(so_far, result.light)
 
-  planned = AreaView { name: area.name, stops: area.stops, ms: area.ms }
-  match so_far {
-    :measured(found) => AreaView {
-      ..planned,
-      burned_ms: found.burned_ms,
-      margin_ms: found.margin_ms,
-    }
-    :at_least(ms) => AreaView { ..planned, at_least_ms: ms }
-  }
+  AreaView { name: area.name, stops: area.stops, ms: area.ms, light: light_view(so_far) }
 }
 
 fn step_view(shown: Run, index: Size, step: Step) -> StepView {
   claim result.action == step.action and result.name == step.name and result.ms == step.ms
 
-  // A step shows just the light that was recorded for it.
+  // A step shows just the light that was recorded for it. Nobody knows an interrupted step's.
   claim if shown.exposures.get(index) is some(ended) {
-    result.status == ended.ending.name and match ended.light {
-      :measured(found) => result.burned_ms == found.burned_ms
-        and result.margin_ms == found.margin_ms
-        and result.at_least_ms is none
-      :at_least(ms) => result.at_least_ms == ms and result.burned_ms is none
-    }
+    result.status == ended.ending.name and shows(ended.light, result.light)
+  } else if result.status == "interrupted" {
+    shows(Light.at_least(0), result.light)
   } else {
-    result.burned_ms is none
+    shows(none, result.light)
   }
 
   // That's also the light that its areas add up.
-  claim shows(shown.light_from(index), result.burned_ms, result.margin_ms, result.at_least_ms)
+  claim shows(shown.light_from(index), result.light)
 
   // One that may have had light is never shown as if it had none.
   claim (result.status == "not_started")
     == (index > shown.exposures.size or (index == shown.exposures.size and not shown.is_lit))
 
   // It's marked exactly when it completed, and missed its time by over 50 ms and by over 5%.
-  claim if result.status == "completed" and result.burned_ms is some(burned_ms) {
+  claim if result.status == "completed" and result.light.value.burned_ms is some(burned_ms) {
     miss = (burned_ms - result.ms).abs()
     result.mistimed == if miss > 50 and 100 * miss > 5 * result.ms { true } else { none }
   } else {
     result.mistimed is none
   }
 
-  Step { action, name, stops, ms: planned_ms } = step
-  planned = StepView { action, name, stops, ms: planned_ms, status: "not_started" }
-  if index == shown.exposures.size and shown.is_lit {
-    if shown.status is :running { return StepView { ..planned, status: "lit" } }
-    return StepView { ..planned, status: "interrupted", at_least_ms: 0 }
+  StepView {
+    action: step.action,
+    name: step.name,
+    stops: step.stops,
+    ms: step.ms,
+    status: step_status(shown, index),
+    light: light_view(shown.light_from(index)),
+    mistimed: mark_if(shown.exposures.get(index) is some(ended) and is_mistimed(step, ended)),
   }
+}
 
-  exposure = shown.exposures.get(index) else return planned
-  mistimed = mark_if(is_mistimed(step, exposure))
-  ended = StepView { ..planned, status: exposure.ending.name, mistimed }
-  match exposure.light {
-    :measured(found) => StepView { ..ended, burned_ms: found.burned_ms, margin_ms: found.margin_ms }
-    :at_least(ms) => StepView { ..ended, at_least_ms: ms }
-  }
+fn step_status(shown: Run, index: Size) -> Text {
+  if shown.exposures.get(index) is some(ended) { return ended.ending.name }
+  if index > shown.exposures.size or not shown.is_lit { return "not_started" }
+  if shown.status is :running { "lit" } else { "interrupted" }
 }
 
 fn mark_if(is_marked: Bool) -> Bool? {
