@@ -67,7 +67,7 @@ pub fn light(enlarger: Relay, ticket: Ticket, time: Duration, light_by: Monotoni
 
   lit = lamp.light_up(enlarger)
   if lit.answer is not :confirmed {
-    _ = lit.put_out(enlarger, :relay_failed)
+    _ = lit.put_out(enlarger)
     save_ended(is_in_doubt: true)
     return FocusSwitch.reply(ticket, :relay_failed)
   }
@@ -75,7 +75,7 @@ pub fn light(enlarger: Relay, ticket: Ticket, time: Duration, light_by: Monotoni
   FocusLight.set(true)
   FocusSwitch.reply(ticket, :done)
   off_ticket = burn(lit.on.sent, time)
-  is_off = lit.put_out(enlarger, :completed).ending is not :relay_failed
+  is_off = lit.put_out(enlarger).off_answer is :first_try
   if is_off { FocusLight.set(false) }
 
   // The reply waits for this save, so that a run can be asked for straight after it.

@@ -1,6 +1,6 @@
 // One exposure, from lamp on to lamp off. The focus light uses the same `Lit`.
 import tasks
-import ./light { Light, Measurement, Window }
+import ./light { Light, Window }
 import ./relay { Answer, Relay }
 import ./shutdown { Shutdown }
 
@@ -16,8 +16,11 @@ pub data Exposure { ending: Ending, light: Light }
 pub fn expose(enlarger: Relay, time: Duration) -> Exposure {
   claim after Relay.turn_on(_) returned _ { Relay.turn_off called }
   claim Relay.turn_on.calls.size == 1
-  claim Lit.put_out returned result
   claim if result.ending is not :relay_failed { last Relay.turn_off(_, _) returned :confirmed }
+
+  // The light is worked out from this lamp's own "on" and "off".
+  claim before Burn.light(burn) { Lit.put_out returned burn }
+  claim Burn.light returned result.light
 
   // "Off" isn't sent before the time is up, unless "on" failed or the wait was canceled.
   claim before Relay.turn_off(_, _) {
@@ -53,11 +56,19 @@ pub fn expose(enlarger: Relay, time: Duration) -> Exposure {
   }
 
   lit = light_up(enlarger)
-  if lit.answer is not :confirmed { return lit.put_out(enlarger, :relay_failed) }
 
   // Counting from when "on" was sent gives "off" the same time to reach the relay.
-  ending = burn_until(lit.on.sent + time)
-  lit.put_out(enlarger, ending)
+  ending: Ending = if lit.answer is :confirmed {
+    burn_until(lit.on.sent + time)
+  } else {
+    :relay_failed
+  }
+
+  burn = lit.put_out(enlarger)
+  Exposure {
+    ending: if burn.off_answer is :first_try { ending } else { :relay_failed },
+    light: burn.light(),
+  }
 }
 
 // A proof doesn't know how long a sleep lasts, so it's the clock that says when the time is up.
@@ -91,50 +102,45 @@ pub fn light_up(enlarger: Relay) -> Lit {
   Lit { on: Window { sent, answered: now() }, answer }
 }
 
-pub fn Lit.put_out(take self, enlarger: Relay, ending: Ending) -> Exposure {
-  // What's measured runs from a time before the first "off" to one after an "off" was confirmed.
+// Which "off" the relay confirmed.
+pub type OffAnswer = first_try | later_try | given_up
+
+// What the relay was seen to do, from "on" to the last "off".
+pub data Burn { on: Window, on_answer: Answer, off: Window, off_answer: OffAnswer }
+
+// Switches the lamp off, and leaves it to the shutdown if it may still burn.
+pub fn Lit.put_out(take self, enlarger: Relay) -> Burn {
+  claim result.on == @on and result.on_answer == @answer
+
+  // The window runs from a time before the first "off" to one after the last one's answer.
   claim before Relay.turn_off(_, _) { now called }
-  claim before light.measure(on, off) {
-    on == @on
-      and @answer is :confirmed
-      and now.calls.first()?.result == off.sent
-      and last Relay.turn_off(_, _) returned :confirmed
-      and after Relay.turn_off(_, _) returned _ { now returned off.answered }
-  }
+  claim now.calls.first()?.result == result.off.sent
+  claim after Relay.turn_off(_, _) returned _ { now returned result.off.answered }
 
-  // The light is that measurement, or else no more than is certain.
-  claim match result.light {
-    :measured(found) =>
-      light.measure returned found or (@answer is :not_sent and found.burned_ms == 0)
-    :at_least(ms) => ms == 0
-      or (@answer is :confirmed
-        and now.calls.first()?.result is some(first)
-        and 1000 * ms <= (first - @on.answered).micros())
-  }
-
-  claim if @answer is :confirmed and Relay.turn_off returned :confirmed {
-    result.light is :measured(_)
+  // It gives up just if no "off" was confirmed, and sends none after one that was.
+  claim if result.off_answer is :given_up {
+    Relay.turn_off never returned :confirmed
+  } else {
+    last Relay.turn_off(_, _) returned :confirmed
   }
 
   Lit { on, answer } = take self
   sent = now()
-  is_prompt = enlarger.turn_off() is :confirmed
-  is_off = is_prompt
-    or repeat_off(enlarger, sent + off_patience)
-    or (answer is not :not_sent and shutdown.insist_on_off(enlarger))
-  off = Window { sent, answered: now() }
-  if answer is :unconfirmed or (answer is :confirmed and not is_off) {
-    Shutdown.note_left_burning(may_be_lit_late: answer is :unconfirmed)
-  }
+  off_answer = switch_off(enlarger, answer, sent + off_patience)
+  burn = Burn { on, on_answer: answer, off: Window { sent, answered: now() }, off_answer }
+  burn.inform_shutdown()
+  burn
+}
 
-  given: Light = match answer {
-    :confirmed if is_off => :measured(light.measure(on, off))
-    :confirmed => :at_least((off.sent - on.answered).ms())
-    :unconfirmed => :at_least(0)
-    :not_sent => :measured(Measurement { burned_ms: 0, margin_ms: 0 })
+// Repeats "off" until the deadline, or for as long as a shutdown can if the lamp may be lit.
+fn switch_off(enlarger: Relay, on_answer: Answer, deadline: MonotonicTime) -> OffAnswer {
+  if enlarger.turn_off() is :confirmed { return :first_try }
+  if repeat_off(enlarger, deadline) { return :later_try }
+  if on_answer is not :not_sent and shutdown.insist_on_off(enlarger) {
+    :later_try
+  } else {
+    :given_up
   }
-
-  Exposure { ending: if is_prompt { ending } else { :relay_failed }, light: given }
 }
 
 // Returns whether the relay confirmed "off" before the deadline, or a shutdown.
@@ -147,4 +153,35 @@ fn repeat_off(enlarger: Relay, deadline: MonotonicTime) -> Bool {
   }
 
   false
+}
+
+fn Burn.inform_shutdown(self) {
+  may_be_lit_late = @on_answer is :unconfirmed
+  if may_be_lit_late or (@on_answer is :confirmed and @off_answer is :given_up) {
+    Shutdown.note_left_burning(may_be_lit_late)
+  }
+}
+
+fn Burn.light(self) -> Light {
+  // It's measured just if the relay confirmed both switches, and over their own windows.
+  claim before light.measure(on, off) {
+    on == @on and off == @off and @on_answer is :confirmed and @off_answer is not :given_up
+  }
+
+  claim if @on_answer is :confirmed and @off_answer is not :given_up { result is :measured(_) }
+
+  // The light is that measurement, or else no more than is certain.
+  claim match result {
+    :measured(found) =>
+      light.measure returned found or (@on_answer is :not_sent and found.burned_ms == 0)
+    :at_least(ms) =>
+      ms == 0 or (@on_answer is :confirmed and 1000 * ms <= (@off.sent - @on.answered).micros())
+  }
+
+  match @on_answer {
+    :confirmed if @off_answer is :given_up => :at_least((@off.sent - @on.answered).ms())
+    :confirmed => :measured(light.measure(@on, @off))
+    :unconfirmed => :at_least(0)
+    :not_sent => light.unlit
+  }
 }

@@ -3,6 +3,7 @@ import client
 import fake_net { Network }
 import sim
 import server/fakes { FakeSignal }
+import ./light { Measurement }
 
 with fake_net, Http = client.new_pool()
 
