@@ -7,7 +7,7 @@ import ./layers { Layer, time_dodged, time_on }
 import ./plan_rules
 import ./stops { Stops }
 import ./timing {
-  ExposureMs, Twelfths, is_in_range, is_step_time, max_ms, rounds_to_at_least, step_time,
+  ExposureMs, Twelfths, is_in_range, is_area_time, max_ms, rounds_to_at_least, area_time,
 }
 
 pub const max_offsets = 200
@@ -42,6 +42,8 @@ pub data Strip is Json {
 pub type Kind = print(List<Offset>) | strip
 
 pub data Plan { base_ms: ExposureMs, kind: Kind, areas: List<Area>, layers: List<Layer>? = none }
+
+// Areas were called steps until there were layers, and the data is still stored under that name.
 pub Plan is store.Row { areas as "steps" }
 
 // Without layers, each area has a step of its own, with the rest of the sheet masked.
@@ -116,7 +118,7 @@ pub fn for_print(base_ms: ExposureMs, offsets: [Offset]) -> Plan {
   claim if succeeds {
     every area in result.areas {
       area.stops.twelfths == added_to(offsets, area.name)
-        and is_step_time(base_ms, area.stops.twelfths, area.ms)
+        and is_area_time(base_ms, area.stops.twelfths, area.ms)
     }
   }
 
@@ -147,7 +149,7 @@ pub fn for_layered_print(base_ms: ExposureMs, offsets: [Offset]) -> Plan {
   // The steps that light an area add up to base × 2^offset.
   claim if succeeds {
     result.layers is some(layered) and every at, area in result.areas {
-      is_step_time(base_ms, added_to(offsets, area.name), time_on(layered, at))
+      is_area_time(base_ms, added_to(offsets, area.name), time_on(layered, at))
     }
   }
 
@@ -192,7 +194,7 @@ pub fn for_strip(strip: Strip) -> Plan {
   claim if succeeds {
     every i, area in result.areas {
       area.stops.twelfths == strip.first.twelfths + i * strip.interval.twelfths
-        and is_step_time(strip.base_ms, area.stops.twelfths, area.ms)
+        and is_area_time(strip.base_ms, area.stops.twelfths, area.ms)
     }
   }
 
@@ -211,7 +213,7 @@ pub fn for_strip(strip: Strip) -> Plan {
     invariant areas.size == i
     invariant every j, done in areas {
       done.stops.twelfths == strip.first.twelfths + j * strip.interval.twelfths
-        and is_step_time(strip.base_ms, done.stops.twelfths, done.ms)
+        and is_area_time(strip.base_ms, done.stops.twelfths, done.ms)
     }
 
     // The test below keeps this true of any strip. The steps around it show that an ordinary strip
@@ -266,12 +268,12 @@ fn timed_area(name: Str, base_ms: ExposureMs, total: Int) -> Area {
   claim if succeeds {
     result.name == name
       and result.stops.twelfths == total
-      and is_step_time(base_ms, total, result.ms)
+      and is_area_time(base_ms, total, result.ms)
   }
 
   proof timing.thirty_stops_is_enough(base_ms, total)
   twelfths = Twelfths.of(total) else fail Refusal.time_out_of_range
-  ms = step_time(base_ms, twelfths) else fail Refusal.time_out_of_range
+  ms = area_time(base_ms, twelfths) else fail Refusal.time_out_of_range
   Area { name, stops: Stops { twelfths }, ms }
 }
 

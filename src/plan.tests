@@ -6,7 +6,7 @@ fn offset(region: Region, twelfths: Twelfths) -> Offset {
 
 fn times(plan: Plan) -> List<(Text, Int)> { plan.areas.map(area => (area.name, Int(area.ms))) }
 
-test "a print is the base, and then one step for each region" {
+test "a print is the base, and then one area for each region" {
   plan = for_print(10_000, [offset("sky", 4), offset("face", -4), offset("sky", 8)])
   expect times(plan) == [("base", 10_000), ("sky", 20_000), ("face", 7937)]
 }

@@ -4,8 +4,8 @@ import ./layers { Layer }
 import ./plan { Area, Offset, Plan }
 import ./timing { has_time }
 
-// Whether the plan has the steps that its base and its offsets call for.
-pub fn has_right_steps(saved: Plan) -> Bool {
+// Whether the plan has the areas that its base and its offsets call for.
+pub fn has_right_areas(saved: Plan) -> Bool {
   Plan { base_ms, kind, areas, .. } = saved
   if areas.is_empty() { return false }
   if not areas.all(area => has_time(base_ms, area.stops.twelfths, area.ms)) { return false }

@@ -7,7 +7,7 @@ import ./state { State }
 import ./stops { Stops }
 import ./timing { ExposureMs, Twelfths }
 
-const wrong_steps = "a plan's steps match its base and offsets"
+const wrong_areas = "a plan's areas match its base and offsets"
 const wrong_layers = "a plan's layers add up to each area's total"
 const rewritten = "a plan only ever gains offsets"
 
@@ -35,7 +35,7 @@ fn print_with(areas: [Area]) -> Plan {
 
 fn strip_with(areas: [Area]) -> Plan { Plan { base_ms: 1000, kind: :strip, areas } }
 
-test "a saved print has just the steps that its offsets call for" {
+test "a saved print has just the areas that its offsets call for" {
   base = area("base", 0, 1000)
   sky = area("sky", 12, 2000)
   face = area("face", -12, 500)
@@ -54,7 +54,7 @@ test "a saved print has just the steps that its offsets call for" {
     [base, area("sky", 12, 2001), face],
   ]
 
-  for areas in bad { expect broken_by(none, print_with(areas)) == wrong_steps }
+  for areas in bad { expect broken_by(none, print_with(areas)) == wrong_areas }
 }
 
 test "a saved strip's times are right, and increase" {
@@ -63,13 +63,13 @@ test "a saved strip's times are right, and increase" {
   expect broken_by(none, strip_with([first, second])) is none
 
   bad: List<List<Area>> = [[], [second, first], [first, first], [first, area("patch 2", 4, 1259)]]
-  for areas in bad { expect broken_by(none, strip_with(areas)) == wrong_steps }
+  for areas in bad { expect broken_by(none, strip_with(areas)) == wrong_areas }
 }
 
-test "a print's steps have to follow a new offset" {
+test "a print's areas have to follow a new offset" {
   was = plan.for_print(1000, [burn])
   expect broken_by(was, was.with_offset(each(burn, dodge))) is none
-  expect broken_by(was, Plan { ..was, kind: :print([burn, each(burn, dodge)]) }) == wrong_steps
+  expect broken_by(was, Plan { ..was, kind: :print([burn, each(burn, dodge)]) }) == wrong_areas
 }
 
 test "a plan is never removed, and keeps its base and its offsets" {

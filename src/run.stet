@@ -24,6 +24,7 @@ pub data Run {
   layers: List<Layer>? = none,  // A copy too, if the plan is layered.
 }
 
+// As in a plan, the stored name is from before layers, so that older data still opens.
 pub Run is store.Row { areas as "steps" }
 
 pub fn Run.steps(self) -> List<Step> {

@@ -73,12 +73,12 @@ pub State is saved_state.Stored {
   fn rules(before: State, after: State, edit tx: Tx) {
     State { plans, runs, is_lamp_in_doubt, is_focusing } = after
 
-    steps_are_right = plans.all_changes(before.plans, (_, _, new_plan) => {
-      plan_rules.has_right_steps(new_plan else return true)
+    areas_are_right = plans.all_changes(before.plans, (_, _, new_plan) => {
+      plan_rules.has_right_areas(new_plan else return true)
     })
 
-    kept_steps = tx.keeps_rule("a plan's steps match its base and offsets", steps_are_right)
-    proved require kept_steps
+    kept_areas = tx.keeps_rule("a plan's areas match its base and offsets", areas_are_right)
+    proved require kept_areas
 
     layers_are_right = plans.all_changes(before.plans, (_, _, new_plan) => {
       plan_rules.has_right_layers(new_plan else return true)

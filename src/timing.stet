@@ -1,4 +1,4 @@
-// How long a step lasts. The arithmetic is on whole numbers, so the rounding is exact.
+// How much light an area gets. The arithmetic is on whole numbers, so the rounding is exact.
 part proofs/timing
 
 import big
@@ -24,7 +24,7 @@ pub spec fn rounds_to_at_least(base: Int, twelfths: Int, ms: Int) -> Bool {
 }
 
 // Whether `ms` is base × 2^(twelfths / 12) to the nearest millisecond, where a half rounds up.
-pub spec fn is_step_time(base: Int, twelfths: Int, ms: Int) -> Bool {
+pub spec fn is_area_time(base: Int, twelfths: Int, ms: Int) -> Bool {
   rounds_to_at_least(base, twelfths, ms) and not rounds_to_at_least(base, twelfths, ms + 1)
 }
 
@@ -33,10 +33,10 @@ pub spec fn is_in_range(base: Int, twelfths: Int) -> Bool {
   rounds_to_at_least(base, twelfths, 1) and not rounds_to_at_least(base, twelfths, max_ms + 1)
 }
 
-// Returns the time of a step that's offset from the base by this many twelfths of a stop, or none
+// Returns the time of an area that's offset from the base by this many twelfths of a stop, or none
 // if that rounds to nothing or to more than `max_ms`.
-pub fn step_time(base: ExposureMs, twelfths: Twelfths) -> ExposureMs? {
-  claim if result is some(ms) { is_step_time(base, twelfths, ms) }
+pub fn area_time(base: ExposureMs, twelfths: Twelfths) -> ExposureMs? {
+  claim if result is some(ms) { is_area_time(base, twelfths, ms) }
   claim (result is not none) == is_in_range(base, twelfths)
 
   exact = twelfth_power(2 * base).shl(max(twelfths, 0))
@@ -56,9 +56,9 @@ pub fn step_time(base: ExposureMs, twelfths: Twelfths) -> ExposureMs? {
   low
 }
 
-// Tests a step's time, which is much quicker than working it out.
+// Tests an area's time, which is much quicker than working it out.
 pub fn has_time(base: ExposureMs, twelfths: Twelfths, ms: ExposureMs) -> Bool {
-  claim result == is_step_time(base, twelfths, ms)
+  claim result == is_area_time(base, twelfths, ms)
 
   exact = twelfth_power(2 * base).shl(max(twelfths, 0))
   halvings = max(-twelfths, 0)

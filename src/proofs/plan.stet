@@ -21,12 +21,12 @@ proof fn ordinary_patch_is_longer(
   ms: ExposureMs,
 ) {
   require strip.is_ordinary(), 1 <= index < strip.patches
-  require is_step_time(
+  require is_area_time(
     strip.base_ms,
     strip.first.twelfths + (index - 1) * strip.interval.twelfths,
     previous_ms,
   )
-  require is_step_time(strip.base_ms, strip.first.twelfths + index * strip.interval.twelfths, ms)
+  require is_area_time(strip.base_ms, strip.first.twelfths + index * strip.interval.twelfths, ms)
   claim previous_ms < ms
 
   previous = strip.first.twelfths + (index - 1) * strip.interval.twelfths

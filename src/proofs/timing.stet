@@ -4,7 +4,7 @@ part of timing
 // With no offset, the time is the base itself.
 pub proof fn no_offset_gives_the_base(base: ExposureMs) {
   claim is_in_range(base, 0)
-  claim every ms: ExposureMs { is_step_time(base, 0, ms) == (ms == base) }
+  claim every ms: ExposureMs { is_area_time(base, 0, ms) == (ms == base) }
 
   prove every ms in 1..=max_ms + 1 { rounds_to_at_least(base, 0, ms) == (ms <= base) } by {
     if ms <= base {
@@ -35,7 +35,7 @@ pub proof fn larger_offset_lasts_longer(
   low_ms: Int,
   high_ms: Int,
 ) {
-  require is_step_time(base, low, low_ms), is_step_time(base, high, high_ms)
+  require is_area_time(base, low, low_ms), is_area_time(base, high, high_ms)
   require low < high, low_ms >= 18, high_ms >= 1
   claim low_ms < high_ms
 
