@@ -117,7 +117,7 @@ pub fn Lit.put_out(take self, enlarger: Relay) -> Burn {
   claim now.calls.first()?.result == result.off.sent
   claim after Relay.turn_off(_, _) returned _ { now returned result.off.answered }
 
-  // It gives up just if no "off" was confirmed, and sends none after one that was.
+  // It gives up just if no "off" was confirmed. Otherwise its last one was.
   claim if result.off_answer is :given_up {
     Relay.turn_off never returned :confirmed
   } else {

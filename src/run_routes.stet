@@ -1,4 +1,4 @@
-// The routes that start runs and show their records. timer.stet carries them out.
+// The routes that start runs and show their records. runner.stet carries them out.
 import error
 import format { Flat }
 import json { Json }

@@ -1,4 +1,4 @@
-// Scenes about plans. Those about the enlarger are in timer.tests.
+// Scenes about making plans without layers. Those about running them are in timer.tests.
 import json
 import tasks
 import server/scenarios { Reply, anonymous, kill, start }
