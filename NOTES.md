@@ -42,9 +42,10 @@ A name in brackets points to the group of [limits in README.md](README.md#limits
   would round to the same time, which only happens at 17 ms or less.
 - A print has up to 200 offsets. Its first area is named "base", so no region can be. A region's name has 1 to
   100 characters, and is compared exactly. It may be "sheet", since a step's `action` tells it from the `expose`.
-- A region whose offsets add up to 0 keeps its area, and unless the print is layered, its step.
-- A layered print's dodges and its burns each come in the order that their regions were first named. A step of
-  0 ms is left out, so if the dodges take the whole base, there's no `expose`.
+- Regions follow the base in the order that they were first named. One whose offsets add up to 0 keeps its
+  area, and unless the print is layered, its step.
+- A layered print's dodges come before its burns, each in the order of their regions. A step of 0 ms is left
+  out, so if the dodges take the whole base, there's no `expose`.
 - A new print is judged on its final totals. An added offset is refused if its region's time is then out of
   range, or the dodges don't fit, even if a later one would mend that. `dodges_too_long` is the last check.
 - Plans and runs are never deleted, and a plan can be run any number of times. Once a layered plan is saved,
@@ -63,6 +64,7 @@ A name in brackets points to the group of [limits in README.md](README.md#limits
   waits up to 4 s for the run to end, and then for the key to be saved.
 - If a step's light can't be saved, the run ends as `interrupted`. The light is recorded once the disk works
   again, unless the service has ended by then.
+- A step's line in the log has its `action` if the run is layered, and `"mistimed":"true"` if it's marked.
 - A step that's still `lit` isn't counted in its areas yet. If a step that lit an area has `at_least_ms`, the
   area has only that, which is the least that its steps can add up to.
 
